@@ -78,6 +78,21 @@ pub fn Space.remove(edit self, address: Address, ending: Ending) -> List<u8> fai
   block.contents.take()
 }
 
+// Shortens a block, or lengthens it with zeros, and leaves it where it is.
+pub fn Space.set_size(edit self, address: Address, size: Size) fails Misuse {
+  require size <= max_size
+
+  edit contents = @blocks[@find_start(address)].contents
+  if size >= contents.size {
+    contents.grow_to(size, 0)
+  } else {
+    // Real memory is given back at each power of two, so that shrinking by single bytes is cheap.
+    gives_back = size.bit_width() < contents.size.bit_width()
+    contents.truncate(size)
+    if gives_back { contents.shrink_to_fit() }
+  }
+}
+
 // Returns the size of the block that starts at this address.
 pub fn Space.size_of(self, address: Address) -> Size fails Misuse {
   @blocks[@find_start(address)].contents.size

@@ -1,0 +1,105 @@
+// The allocator that a test is given. README.md states its contract.
+import ./space { Address, Misuse, Offset, Space, max_size, offset_limit }
+
+// A normal block starts on a cache line, which suits any habit that real allocators have taught.
+const normal_alignment = 64
+const max_alignment = offset_limit / 2
+
+// The most bytes that can be in use at once. It stops a size that was read from junk from filling
+// the machine's memory.
+pub type Capacity = Int where 0 <= it <= max_size
+pub const default_capacity: Capacity = 1 << 30
+
+type Alignment = Int where 1 <= it <= max_alignment and it.is_power_of_two()
+
+// A request that would take the bytes in use past the capacity. It isn't a breach of the contract.
+pub data OutOfMemory { size: Int, capacity: Capacity }
+
+OutOfMemory is Shown {
+  fn text(self) -> Text {
+    "a block of {@size} bytes doesn't fit in the capacity of {@capacity}"
+  }
+}
+
+pub type Allocator {
+  space: Space = Space.new(),
+  pub readonly capacity: Capacity,
+  // The total size of the live blocks.
+  pub readonly bytes_in_use: Size = 0,
+  // The calls of allocate, allocate_zeroed, resize and free that have succeeded.
+  pub readonly call_count: Size = 0,
+}
+
+// Returns an allocator that honors every habit.
+pub fn Allocator.normal(capacity: Capacity = default_capacity) -> Allocator {
+  Allocator { capacity }
+}
+
+// Returns the address of a new block, which may hold anything.
+pub fn Allocator.allocate(edit self, size: Int, alignment: Int = 8) -> Address
+    fails Misuse | OutOfMemory {
+  @allocate_zeroed(size, alignment)
+}
+
+// Returns the address of a new block of zeros.
+pub fn Allocator.allocate_zeroed(edit self, size: Int, alignment: Int = 8) -> Address
+    fails Misuse | OutOfMemory {
+  valid_alignment = Alignment.of(alignment) else fail Misuse.bad_alignment(alignment)
+  @check_room(size, replacing: 0)
+
+  @call_count += 1
+  @bytes_in_use += size
+  @space.add(:up, offset_for(@call_count, valid_alignment), List.filled(size, u8(0)))
+}
+
+// Changes a block's size, and returns its address, which may be a new one. The block keeps its
+// alignment and as many of its bytes as fit. Added bytes may hold anything.
+pub fn Allocator.resize(edit self, address: Address, size: Int) -> Address
+    fails Misuse | OutOfMemory {
+  old_size = @space.size_of(address)
+  @check_room(size, replacing: old_size)
+
+  @call_count += 1
+  @bytes_in_use += size - old_size
+  @space.set_size(address, size)
+  address
+}
+
+// Ends a block. Its addresses mustn't be used again.
+pub fn Allocator.free(edit self, address: Address) fails Misuse {
+  contents = @space.remove(address, :freed(@call_count + 1))
+  @call_count += 1
+  @bytes_in_use -= contents.size
+}
+
+// Returns a range of bytes inside one block, which can be read or changed in place, as in
+// `heap.bytes(node, 4).store_le32(0, n)`.
+pub fn Allocator.bytes(self, address: Address, size: Int) -> edit [u8] fails Misuse {
+  @space.bytes(address, size)
+}
+
+// Copies bytes into a block.
+pub fn Allocator.write(edit self, address: Address, bytes: [u8]) fails Misuse {
+  @space.bytes(address, bytes.size).copy_from(bytes)
+}
+
+// Reads a number or an address from eight bytes, with the lowest first.
+pub fn Allocator.load(self, address: Address) -> Int fails Misuse {
+  Int.wrap(@space.bytes(address, 8).load_le64(0))
+}
+
+// Writes a number or an address in eight bytes, with the lowest first.
+pub fn Allocator.store(edit self, address: Address, value: Int) fails Misuse {
+  @space.bytes(address, 8).store_le64(0, u64.wrap(value))
+}
+
+fn Allocator.check_room(self, size: Int, replacing: Size) fails Misuse | OutOfMemory {
+  if size < 0 { fail Misuse.bad_size(size) }
+  if size > @capacity - @bytes_in_use + replacing { fail OutOfMemory { size, capacity: @capacity } }
+}
+
+// Offsets differ from call to call, since a caller may hash the low bits of its addresses.
+fn offset_for(call: Size, alignment: Alignment) -> Offset {
+  unit = max(alignment, normal_alignment)
+  call % (offset_limit / unit) * unit
+}

@@ -1,0 +1,59 @@
+test "a normal allocator honors every habit" {
+  var heap = Allocator.normal()
+  first = heap.allocate(4, alignment: 1)
+  expect heap.bytes(first, 4) == [0, 0, 0, 0] and first % 64 == 0
+
+  heap.write(first, "abcd")
+  second = heap.allocate(4)
+  expect second > first
+  expect heap.resize(first, 2) == first and heap.resize(first, 100_000) == first
+  expect heap.bytes(first, 4) == ['a', 'b', 0, 0]
+
+  heap.free(second)
+  expect heap.allocate(4) > second
+}
+
+test "a number reads back as it was stored" (value: Int) {
+  var heap = Allocator.normal()
+  block = heap.allocate(9)
+  heap.store(block + 1, value)
+  expect heap.load(block + 1) == value and heap.bytes(block + 1, 8).le_i64(0) == value
+  expect heap.store(block + 2, value) fails :out_of_bounds(_, 8)
+}
+
+test "bytes can be edited in place, and copied to a range that overlaps them" {
+  var heap = Allocator.normal()
+  block = heap.allocate(4)
+  heap.bytes(block, 4).store_be32(0, 0x01020304)
+  heap.write(block + 1, copy heap.bytes(block, 3))
+  expect heap.bytes(block, 4) == [1, 1, 2, 3]
+}
+
+test "the capacity can be used to the last byte, and a refusal changes nothing" {
+  var heap = Allocator.normal(capacity: 10)
+  block = heap.allocate(6)
+  expect heap.allocate(5) fails OutOfMemory { size: 5, capacity: 10 }
+  expect heap.resize(block, each(11, Int.max_value())) fails OutOfMemory { .. }
+  expect heap.bytes_in_use == 6 and heap.call_count == 1
+
+  heap.free(heap.resize(block, 10))
+  expect heap.bytes_in_use == 0
+  expect heap.allocate(10) succeeds
+}
+
+test "a bad size or alignment is refused" {
+  var heap = Allocator.normal()
+  expect heap.allocate(-1) fails Misuse.bad_size(-1)
+  expect heap.resize(heap.allocate(1), Int.min_value()) fails Misuse.bad_size(_)
+  expect heap.allocate(1, each(-8, 0, 3, 24, 1 << 30)) fails Misuse.bad_alignment(_)
+  expect heap.allocate(1, 1 << 29) % (1 << 29) == 0
+}
+
+test "a freed block can't be used, and the refusal names the call that freed it" {
+  var heap = Allocator.normal()
+  block = heap.allocate(8)
+  heap.free(block)
+  expect heap.load(block) fails :stale(_, :freed(2))
+  expect heap.free(block) fails :stale(_, :freed(2))
+  expect heap.resize(block, 1) fails Misuse.stale(_, :freed(2))
+}
