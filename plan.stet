@@ -1,0 +1,50 @@
+// Says which of an allocator's choices are awkward.
+import random
+
+// A freedom that the contract leaves to the allocator: what it does with it, and the assumption
+// that this exposes.
+pub table Quirk     | behavior: Str                              | assumption: Str {
+  dirty_contents    | "filled the new bytes with junk"           | "fresh memory is zero"
+  minimal_alignment | "aligned the block no more than was asked" | "blocks are aligned more than was asked"
+  falling_address   | "put the block below all the earlier ones" | "addresses rise"
+}
+
+const quirk_count = Quirk.all.size
+
+// One quirk at one call. Calls are numbered from 1.
+pub data Choice { call: Size, quirk: Quirk }
+
+// Numbers all the choices, in the order of their calls.
+pub fn Choice.position(self) -> Int { @call * quirk_count + Int(@quirk) }
+
+pub fn Choice.at(position: Int) -> Choice {
+  Choice { call: position / quirk_count, quirk: Quirk.all[position % quirk_count] }
+}
+
+// A choice is awkward if it's listed, or if it comes before `drawn_before` and the seed draws it.
+// `chances` has each quirk's chance of being drawn, in quarters.
+pub type Plan { seed: Int, chances: [Int; quirk_count], drawn_before: Int, listed: Set<Int> }
+
+pub fn Plan.new(seed: Int, drawn_before: Int, listed: [Int]) -> Plan {
+  // Seed 0 draws everything. The others each have a mix of their own, since one quirk can hide
+  // another, and some habits only break when the allocator is inconsistent.
+  var chances = [4; quirk_count], rng = random.new(seed)
+  if seed != 0 {
+    for edit chance in chances { chance = rng.below(5) }
+  }
+
+  Plan { seed, chances, drawn_before, listed: Set.of(listed) }
+}
+
+pub fn Plan.is_awkward(self, choice: Choice) -> Bool {
+  position = choice.position()
+  if not @listed.is_empty() and @listed.has(position) { return true }
+  if position >= @drawn_before { return false }
+
+  var rng = random.stream(@seed, position)
+  rng.below(4) < @chances[Int(choice.quirk)]
+}
+
+// Returns the source of a choice's details, such as its junk. Each choice has its own, so returning
+// one to normal doesn't change the details of the others.
+pub fn Plan.details(self, choice: Choice) -> random.Rng { random.stream(@seed, -choice.position()) }

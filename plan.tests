@@ -1,0 +1,25 @@
+fn awkward_calls(plan: Plan, quirk: Quirk) -> List<Int> {
+  List.filled_by(200, i => i + 1).filter(call => plan.is_awkward(Choice { call, quirk }))
+}
+
+test "a choice is found again by its position" (choice: Choice) {
+  expect Choice.at(choice.position()) == choice
+}
+
+test "seed 0 draws every choice" {
+  expect awkward_calls(Plan(0, Int.max_value(), []), each(Quirk.all)).size == 200
+}
+
+test "among the first 16 seeds, a quirk is drawn always, never and sometimes" {
+  quirk = each(Quirk.all)
+  counts = List.filled_by(16, seed => awkward_calls(Plan(seed, Int.max_value(), []), quirk).size)
+  expect counts.has(200) and counts.has(0) and counts.any(count => 0 < count < 200)
+}
+
+test "past the drawn choices, only the listed ones are awkward" {
+  third = Choice { call: 3, quirk: :dirty_contents }
+  ninth = Choice { call: 9, quirk: :dirty_contents }
+  plan = Plan(0, third.position(), [ninth.position()])
+  expect awkward_calls(plan, :dirty_contents) == [1, 2, 9]
+  expect awkward_calls(plan, :falling_address) == [1, 2]
+}
