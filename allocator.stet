@@ -1,5 +1,7 @@
 // The allocator that a test is given. README.md states its contract.
-import ./space { Address, Misuse, Offset, Space, max_size, offset_limit }
+import random
+import ./plan { Choice, Plan, Quirk }
+import ./space { Address, Direction, Misuse, Offset, Space, max_size, offset_limit }
 
 // A normal block starts on a cache line, which suits any habit that real allocators have taught.
 const normal_alignment = 64
@@ -22,6 +24,7 @@ OutOfMemory is Shown {
 }
 
 pub type Allocator {
+  plan: Plan,
   space: Space = Space.new(),
   pub readonly capacity: Capacity,
   // The total size of the live blocks.
@@ -30,15 +33,37 @@ pub type Allocator {
   pub readonly call_count: Size = 0,
 }
 
+// Returns an allocator whose awkward choices come from a seed. With seed 0, it's awkward at every
+// chance, and each other seed has its own mix.
+pub fn Allocator.new(seed: Int = 0, capacity: Capacity = default_capacity) -> Allocator {
+  Allocator.following(Plan(seed, Int.max_value(), []), capacity)
+}
+
 // Returns an allocator that honors every habit.
 pub fn Allocator.normal(capacity: Capacity = default_capacity) -> Allocator {
-  Allocator { capacity }
+  Allocator.with_choices(0, [], capacity)
+}
+
+// Returns an allocator that's normal apart from these choices. The seed supplies their details,
+// such as the junk.
+pub fn Allocator.with_choices(
+  seed: Int,
+  choices: [Choice],
+  capacity: Capacity = default_capacity,
+) -> Allocator {
+  Allocator.following(Plan(seed, 0, choices.map(choice => choice.position())), capacity)
+}
+
+internal fn Allocator.following(take plan: Plan, capacity: Capacity) -> Allocator {
+  Allocator { plan, capacity }
 }
 
 // Returns the address of a new block, which may hold anything.
 pub fn Allocator.allocate(edit self, size: Int, alignment: Int = 8) -> Address
     fails Misuse | OutOfMemory {
-  @allocate_zeroed(size, alignment)
+  address = @allocate_zeroed(size, alignment)
+  @dirty(address, size)
+  address
 }
 
 // Returns the address of a new block of zeros.
@@ -49,7 +74,7 @@ pub fn Allocator.allocate_zeroed(edit self, size: Int, alignment: Int = 8) -> Ad
 
   @call_count += 1
   @bytes_in_use += size
-  @space.add(:up, offset_for(@call_count, valid_alignment), List.filled(size, u8(0)))
+  @place(List.filled(size, u8(0)), valid_alignment)
 }
 
 // Changes a block's size, and returns its address, which may be a new one. The block keeps its
@@ -62,6 +87,7 @@ pub fn Allocator.resize(edit self, address: Address, size: Int) -> Address
   @call_count += 1
   @bytes_in_use += size - old_size
   @space.set_size(address, size)
+  if size > old_size { @dirty(address + old_size, size - old_size) }
   address
 }
 
@@ -98,8 +124,40 @@ fn Allocator.check_room(self, size: Int, replacing: Size) fails Misuse | OutOfMe
   if size > @capacity - @bytes_in_use + replacing { fail OutOfMemory { size, capacity: @capacity } }
 }
 
+// The methods below are about the latest call that was counted.
+
+fn Allocator.choice(self, quirk: Quirk) -> Choice { Choice { call: @call_count, quirk } }
+
+fn Allocator.chooses(self, quirk: Quirk) -> Bool { @plan.is_awkward(@choice(quirk)) }
+
+// Finds an address for a block.
+fn Allocator.place(edit self, take contents: List<u8>, alignment: Alignment) -> Address {
+  direction: Direction = if @chooses(:falling_address) { :down } else { :up }
+  @space.add(direction, @offset(alignment), contents)
+}
+
 // Offsets differ from call to call, since a caller may hash the low bits of its addresses.
-fn offset_for(call: Size, alignment: Alignment) -> Offset {
+fn Allocator.offset(self, alignment: Alignment) -> Offset {
+  if @chooses(:minimal_alignment) {
+    var rng = @plan.details(@choice(:minimal_alignment))
+    odd = 2 * rng.below(offset_limit / (2 * alignment)) + 1
+    return odd * alignment
+  }
+
   unit = max(alignment, normal_alignment)
-  call % (offset_limit / unit) * unit
+  @call_count % (offset_limit / unit) * unit
+}
+
+// Fills a block's new bytes with junk, unless that choice is normal.
+fn Allocator.dirty(edit self, address: Address, size: Size) fails Misuse {
+  if not @chooses(:dirty_contents) { return }
+  rng = @plan.details(@choice(:dirty_contents))
+  fill_with_junk(edit @space.bytes(address, size), rng)
+}
+
+// No byte is left zero, so that code which expects a zero never gets one by luck.
+fn fill_with_junk(edit bytes: [u8], take rng: random.Rng) {
+  whole_words = bytes.size / 8
+  for i in 0..whole_words { bytes.store_le64(i * 8, rng.next() | 0x0101_0101_0101_0101) }
+  for i in whole_words * 8..bytes.size { bytes[i] = u8.wrap(rng.next()) | 1 }
 }

@@ -57,3 +57,43 @@ test "a freed block can't be used, and the refusal names the call that freed it"
   expect heap.free(block) fails :stale(_, :freed(2))
   expect heap.resize(block, 1) fails Misuse.stale(_, :freed(2))
 }
+
+fn awkward_at(call: Size, quirk: Quirk, seed: Int = 0) -> Allocator {
+  Allocator.with_choices(seed, [Choice { call, quirk }])
+}
+
+test "dirty contents leave no zero in a new block" (seed: Int, size: u8) {
+  var heap = awkward_at(1, :dirty_contents, seed)
+  expect not heap.bytes(heap.allocate(size), size).has(0)
+  expect heap.bytes(heap.allocate(size), size).all(byte => byte == 0)
+}
+
+test "dirty contents fill only the bytes that a resize adds" {
+  var heap = awkward_at(2, :dirty_contents)
+  block = heap.resize(heap.allocate(3), 20)
+  expect heap.bytes(block, 3) == [0, 0, 0] and not heap.bytes(block + 3, 17).has(0)
+}
+
+test "a zeroed block is never dirty" (seed: Int) {
+  var heap = Allocator(seed)
+  expect heap.bytes(heap.allocate_zeroed(3), 3) == [0, 0, 0]
+}
+
+test "junk differs from seed to seed, and from call to call" {
+  var one = awkward_at(1, :dirty_contents, 1), other = Allocator(0)
+  words = [one.load(one.allocate(8)), other.load(other.allocate(8)), other.load(other.allocate(8))]
+  expect Set.of(words).size == 3
+}
+
+test "minimal alignment gives what was asked, and no more" (seed: Int) {
+  for power in 0..=29 {
+    var heap = awkward_at(1, :minimal_alignment, seed)
+    expect heap.allocate(1, 1 << power).trailing_zeros() == power
+  }
+}
+
+test "a falling address is below the earlier ones, and the next one rises again" {
+  var heap = awkward_at(2, :falling_address)
+  blocks = List.filled_by(3, _ => heap.allocate(8))
+  expect blocks[1] < blocks[0] < blocks[2]
+}
