@@ -1,18 +1,17 @@
 // The allocator that a test is given. README.md states its contract.
 import random
 import ./plan { Choice, Plan, Quirk }
-import ./space { Address, Direction, Misuse, Offset, Space, max_size, offset_limit }
+import ./space {
+  Address, Alignment, Block, Direction, Misuse, Offset, Space, max_size, offset_limit,
+}
 
 // A normal block starts on a cache line, which suits any habit that real allocators have taught.
 const normal_alignment = 64
-const max_alignment = offset_limit / 2
 
 // The most bytes that can be in use at once. It stops a size that was read from junk from filling
 // the machine's memory.
 pub type Capacity = Int where 0 <= it <= max_size
 pub const default_capacity: Capacity = 1 << 30
-
-type Alignment = Int where 1 <= it <= max_alignment and it.is_power_of_two()
 
 // A request that would take the bytes in use past the capacity. It isn't a breach of the contract.
 pub data OutOfMemory { size: Int, capacity: Capacity }
@@ -26,6 +25,8 @@ OutOfMemory is Shown {
 pub type Allocator {
   plan: Plan,
   space: Space = Space.new(),
+  // The addresses that blocks have left and none has taken since, with the latest last.
+  vacated: List<Address> = [],
   pub readonly capacity: Capacity,
   // The total size of the live blocks.
   pub readonly bytes_in_use: Size = 0,
@@ -74,7 +75,7 @@ pub fn Allocator.allocate_zeroed(edit self, size: Int, alignment: Int = 8) -> Ad
 
   @call_count += 1
   @bytes_in_use += size
-  @place(List.filled(size, u8(0)), valid_alignment)
+  @place(Block { contents: List.filled(size, u8(0)), alignment: valid_alignment })
 }
 
 // Changes a block's size, and returns its address, which may be a new one. The block keeps its
@@ -88,14 +89,22 @@ pub fn Allocator.resize(edit self, address: Address, size: Int) -> Address
   @bytes_in_use += size - old_size
   @space.set_size(address, size)
   if size > old_size { @dirty(address + old_size, size - old_size) }
-  address
+  if not @chooses(if size > old_size { :move_on_growth } else { :move_on_shrink }) {
+    return address
+  }
+
+  // The old address is offered for reuse only afterward, or the block wouldn't move.
+  new_address = @place(@space.remove(address, :moved(@call_count)))
+  @vacated.push(address)
+  new_address
 }
 
 // Ends a block. Its addresses mustn't be used again.
 pub fn Allocator.free(edit self, address: Address) fails Misuse {
-  contents = @space.remove(address, :freed(@call_count + 1))
+  block = @space.remove(address, :freed(@call_count + 1))
   @call_count += 1
-  @bytes_in_use -= contents.size
+  @bytes_in_use -= block.contents.size
+  @vacated.push(address)
 }
 
 // Returns a range of bytes inside one block, which can be read or changed in place, as in
@@ -131,9 +140,17 @@ fn Allocator.choice(self, quirk: Quirk) -> Choice { Choice { call: @call_count, 
 fn Allocator.chooses(self, quirk: Quirk) -> Bool { @plan.is_awkward(@choice(quirk)) }
 
 // Finds an address for a block.
-fn Allocator.place(edit self, take contents: List<u8>, alignment: Alignment) -> Address {
+fn Allocator.place(edit self, take block: Block) -> Address {
+  if @vacated.last() is some(address)
+      and address % block.alignment == 0
+      and @chooses(:immediate_reuse) {
+    @vacated.pop()
+    @space.reuse(address, block)
+    return address
+  }
+
   direction: Direction = if @chooses(:falling_address) { :down } else { :up }
-  @space.add(direction, @offset(alignment), contents)
+  @space.add(direction, @offset(block.alignment), block)
 }
 
 // Offsets differ from call to call, since a caller may hash the low bits of its addresses.

@@ -97,3 +97,47 @@ test "a falling address is below the earlier ones, and the next one rises again"
   blocks = List.filled_by(3, _ => heap.allocate(8))
   expect blocks[1] < blocks[0] < blocks[2]
 }
+
+test "a forced move keeps the block's bytes and alignment, and ends its old address" {
+  (quirk, size) =
+    each((Quirk.move_on_shrink, 2), (Quirk.move_on_shrink, 4), (Quirk.move_on_growth, 5))
+  var heap = awkward_at(2, quirk)
+  before = heap.allocate(4, alignment: 4096)
+  heap.write(before, "abcd")
+
+  after = heap.resize(before, size)
+  expect after > before and after % 4096 == 0
+  expect heap.bytes(after, size) == "abcd\0".bytes[..size]
+  expect heap.bytes(before, 1) fails :stale(_, :moved(2))
+}
+
+test "shrinking and growing are separate choices" {
+  (quirk, size) = each((Quirk.move_on_shrink, 5), (Quirk.move_on_growth, 4))
+  var heap = awkward_at(2, quirk)
+  block = heap.allocate(4)
+  expect heap.resize(block, size) == block
+}
+
+test "immediate reuse hands out the latest address to be given up, whatever its size" {
+  var heap = Allocator(0)
+  first = heap.allocate(8)
+  second = heap.allocate(8)
+  heap.free(first)
+  moved = heap.resize(second, 4)
+  expect moved == first
+  expect heap.allocate(1000) == second
+}
+
+test "a reused address is clean unless its contents are dirty too" {
+  var heap = awkward_at(3, :immediate_reuse)
+  block = heap.allocate(8)
+  heap.store(block, 7)
+  heap.free(block)
+  expect heap.allocate(8) == block and heap.load(block) == 0
+}
+
+test "an address isn't reused for a block that it would misalign" {
+  var heap = Allocator(0)
+  heap.free(heap.allocate(8, alignment: 1))
+  expect heap.allocate(8, alignment: 2) % 2 == 0
+}

@@ -2,11 +2,15 @@
 import random
 
 // A freedom that the contract leaves to the allocator: what it does with it, and the assumption
-// that this exposes.
-pub table Quirk     | behavior: Str                              | assumption: Str {
-  dirty_contents    | "filled the new bytes with junk"           | "fresh memory is zero"
-  minimal_alignment | "aligned the block no more than was asked" | "blocks are aligned more than was asked"
-  falling_address   | "put the block below all the earlier ones" | "addresses rise"
+// that this exposes. Where two quirks of a call each break a test, the earlier one is reported. So
+// reuse comes last, since a reused address also fails to rise.
+pub table Quirk     | behavior: Str                               | assumption: Str {
+  dirty_contents    | "filled the new bytes with junk"            | "fresh memory is zero"
+  minimal_alignment | "aligned the block no more than was asked"  | "blocks are aligned more than was asked"
+  falling_address   | "put the block below all the earlier ones"  | "addresses rise"
+  move_on_shrink    | "moved a block that didn't grow"            | "shrinking never moves a block"
+  move_on_growth    | "moved a block that had room to grow"       | "a block grows in place"
+  immediate_reuse   | "reused the address that was last given up" | "an old address doesn't come back"
 }
 
 const quirk_count = Quirk.all.size

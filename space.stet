@@ -5,7 +5,7 @@
 // for one block of the largest size, so a lookup takes constant time, any block can grow in place,
 // and no placement can fragment the space. Only a block's own bytes take up real memory.
 //
-// Slots are opened outward from the middle. The block with index i is in slot middle + (i + 1) if
+// Slots are opened outward from the middle. The one with index i is number middle + (i + 1) if
 // it's above all the earlier ones, or middle - (i + 1) if it's below them.
 
 const slot_size = 1 << 32
@@ -17,6 +17,7 @@ pub const max_size = 1 << 31
 
 pub type Address = Int
 pub type Offset = Int where 0 <= it < offset_limit
+pub type Alignment = Int where 1 <= it <= offset_limit / 2 and it.is_power_of_two()
 pub type Direction = up | down
 
 // A breach of the contract by the allocator's caller.
@@ -46,43 +47,46 @@ Misuse is Shown {
 
 pub fn hex(address: Address) -> Text { "0x{u64.wrap(address).hex(1)}" }
 
-// A block that has ended keeps its record, so that a stale address can be told from a wild one.
-type Block { address: Address, contents: List<u8>, ending: Ending? = none }
+// What a block takes with it when it moves.
+pub data Block { contents: List<u8>, alignment: Alignment } where contents.size <= max_size
 
-pub type Space { blocks: List<Block> = [] }
+// A slot remembers a block that has left it, so that a stale address can be told from a wild one.
+type Slot { address: Address, block: Block, ending: Ending? = none }
+
+pub type Space { slots: List<Slot> = [] }
 
 pub fn Space.new() -> Space { Space {} }
 
 // Puts a block in a slot that has never been used, above or below all the others.
-pub fn Space.add(
-  edit self,
-  direction: Direction,
-  offset: Offset,
-  take contents: List<u8>,
-) -> Address {
-  require contents.size <= max_size
-
-  distance = @blocks.size + 1
+pub fn Space.add(edit self, direction: Direction, offset: Offset, take block: Block) -> Address {
+  distance = @slots.size + 1
   if distance >= middle_slot { panic("all 2^29 slots of the address space have been used") }
 
-  slot = if direction == :up { middle_slot + distance } else { middle_slot - distance }
-  address = slot * slot_size + offset
-  @blocks.push(Block { address, contents })
+  number = if direction == :up { middle_slot + distance } else { middle_slot - distance }
+  address = number * slot_size + offset
+  @slots.push(Slot { address, block })
   address
 }
 
-// Ends the block that starts at this address, and returns what it held.
-pub fn Space.remove(edit self, address: Address, ending: Ending) -> List<u8> fails Misuse {
-  edit block = @blocks[@find_start(address)]
-  block.ending = ending
-  block.contents.take()
+// Puts a block at an address that another has left.
+pub fn Space.reuse(edit self, address: Address, take block: Block) {
+  edit slot = @slots[index_of(address)]
+  if slot.address != address or slot.ending is none { panic("the address isn't vacant") }
+  slot = Slot { address, block }
+}
+
+// Takes out the block that starts at this address.
+pub fn Space.remove(edit self, address: Address, ending: Ending) -> Block fails Misuse {
+  edit slot = @slots[@find_start(address)]
+  slot.ending = ending
+  replace(edit slot.block, Block { contents: [], alignment: 1 })
 }
 
 // Shortens a block, or lengthens it with zeros, and leaves it where it is.
 pub fn Space.set_size(edit self, address: Address, size: Size) fails Misuse {
   require size <= max_size
 
-  edit contents = @blocks[@find_start(address)].contents
+  edit contents = @slots[@find_start(address)].block.contents
   if size >= contents.size {
     contents.grow_to(size, 0)
   } else {
@@ -95,30 +99,30 @@ pub fn Space.set_size(edit self, address: Address, size: Size) fails Misuse {
 
 // Returns the size of the block that starts at this address.
 pub fn Space.size_of(self, address: Address) -> Size fails Misuse {
-  @blocks[@find_start(address)].contents.size
+  @slots[@find_start(address)].block.contents.size
 }
 
 // Returns a range of bytes, which has to be inside one block.
 pub fn Space.bytes(self, address: Address, size: Int) -> edit [u8] fails Misuse {
   if size < 0 { fail :bad_size(size) }
-  edit block = @blocks.get(index_of(address)) else fail :out_of_bounds(address, size)
-  start = address - block.address
-  if block.ending is some(ending) and block.address / slot_size == address / slot_size {
+  edit slot = @slots.get(index_of(address)) else fail :out_of_bounds(address, size)
+  start = address - slot.address
+  if slot.ending is some(ending) and slot.address / slot_size == address / slot_size {
     fail :stale(address, ending)
   }
 
-  if start < 0 or size > block.contents.size - start { fail :out_of_bounds(address, size) }
-  block.contents[start..start + size]
+  if start < 0 or size > slot.block.contents.size - start { fail :out_of_bounds(address, size) }
+  slot.block.contents[start..start + size]
 }
 
 fn Space.find_start(self, address: Address) -> Size fails Misuse {
   index = index_of(address)
-  block = @blocks.get(index) else fail :not_a_block(address)
-  if block.address != address { fail :not_a_block(address) }
-  if block.ending is some(ending) { fail :stale(address, ending) }
+  slot = @slots.get(index) else fail :not_a_block(address)
+  if slot.address != address { fail :not_a_block(address) }
+  if slot.ending is some(ending) { fail :stale(address, ending) }
   index
 }
 
-// Returns the index of the only block that could hold this address. There may be no such block, or
-// it may be in the mirror image of the address's slot.
+// Returns the index of the only slot that could hold this address. That slot may not be open yet,
+// or may have been opened on the other side of the middle.
 fn index_of(address: Address) -> Int { (address / slot_size - middle_slot).abs() - 1 }

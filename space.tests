@@ -1,7 +1,9 @@
+fn holding(contents: [u8]) -> Block { Block { contents, alignment: 1 } }
+
 test "a new block goes above or below all the earlier ones" (places: List<(Direction, Offset)>) {
   var space = Space.new(), earlier = List<Address>()
   for (direction, offset) in places {
-    address = space.add(direction, offset, [1])
+    address = space.add(direction, offset, holding([1]))
     expect earlier.all(other => if direction == :up { address > other } else { address < other })
     earlier.push(address)
   }
@@ -9,7 +11,7 @@ test "a new block goes above or below all the earlier ones" (places: List<(Direc
 
 test "bytes are read and written in place, and only inside their block" {
   var space = Space.new()
-  block = space.add(each(Direction.all), each(0, offset_limit - 1), [1, 2, 3])
+  block = space.add(each(Direction.all), each(0, offset_limit - 1), holding([1, 2, 3]))
   space.bytes(block + 1, 2).fill(9)
   expect space.bytes(block, 3) == [1, 9, 9]
   expect space.bytes(block + 3, 0).is_empty()
@@ -23,7 +25,7 @@ test "bytes are read and written in place, and only inside their block" {
 
 test "a wild address is refused, even in the mirror image of a block's slot" {
   var space = Space.new()
-  block = space.add(:up, 0, [1])
+  block = space.add(:up, 0, holding([1]))
   if each(false, true) { _ = space.remove(block, :freed(2)) }
 
   wild = each(0, -1, Int.min_value(), Int.max_value(), block - slot_size, block - 2 * slot_size)
@@ -33,9 +35,9 @@ test "a wild address is refused, even in the mirror image of a block's slot" {
 
 test "a block is removed once, by its first address" {
   var space = Space.new()
-  block = space.add(:down, 8, [1, 2])
+  block = space.add(:down, 8, holding([1, 2]))
   expect space.remove(block + 1, :freed(2)) fails :not_a_block(_)
-  expect space.remove(block, :freed(2)) == [1, 2]
+  expect space.remove(block, :freed(2)) == holding([1, 2])
   expect space.remove(block, :freed(3)) fails :stale(_, :freed(2))
   expect space.bytes(block + 1, 1) fails :stale(_, :freed(2))
 }
