@@ -1,0 +1,69 @@
+import awkward { Allocator, Choice, Quirk }
+import random
+import ./model { Step, capacity, follow }
+
+type EarlyCall = Size where it <= 12
+
+// Generated lists are short, so this makes a long one.
+fn long_walk(seed: Int) -> List<Step> {
+  var rng = random.new(seed)
+  List.filled_by(300, _ => {
+    (pick, size) = (u8(rng.below(256)), u8(rng.below(60)))
+    match rng.below(7) {
+      0 => Step.allocate(size, rng.below(7))
+      1 => Step.allocate_zeroed(size, rng.below(7))
+      2 | 3 => Step.resize(pick, size)
+      4 => Step.write(pick, size, pick)
+      else => Step.free(pick)
+    }
+  })
+}
+
+test "every seed keeps the contract" (seed: Int, steps: List<Step>) {
+  var heap = Allocator(seed, capacity)
+  _ = follow(edit heap, steps)
+}
+
+test "the contract holds on a long walk" {
+  seed = each(0..16)
+  var heap = Allocator(seed, capacity)
+  _ = follow(edit heap, long_walk(seed))
+}
+
+test "any set of choices keeps the contract" (seed: Int, picks: List<(EarlyCall, Quirk)>) {
+  choices = picks.map(((call, quirk)) => Choice { call, quirk })
+  var heap = Allocator.with_choices(seed, choices, capacity)
+  _ = follow(edit heap, long_walk(seed)[..30])
+}
+
+test "the same seed and calls give the same addresses and contents" (seed: Int, steps: List<Step>) {
+  var one = Allocator(seed, capacity), other = Allocator(seed, capacity)
+  expect follow(edit one, steps) == follow(edit other, steps)
+}
+
+// Users keep seeds in their regression tests, so a change here would break those.
+test "a seed means the same in every release" {
+  var heap = Allocator(7, capacity), digest: u64 = 0
+  for sighting in follow(edit heap, long_walk(1)) {
+    digest = digest *% 31 +% u64(sighting.address)
+    for byte in sighting.bytes { digest = digest *% 31 +% u64(byte) }
+  }
+
+  expect digest == 2706226643331648044
+}
+
+test "a normal allocator never dirties, moves or reuses, and its addresses rise" (
+  sizes: List<(u8, u8)>,
+) {
+  var heap = Allocator.normal(), latest = 0
+  for i, (size, new_size) in sizes {
+    block = heap.allocate(size, alignment: 1)
+    expect block > latest and block % 64 == 0
+    expect heap.resize(block, new_size) == block
+    expect heap.bytes(block, new_size).all(byte => byte == 0)
+
+    heap.bytes(block, new_size).fill(1)
+    if i % 2 == 0 { heap.free(block) }
+    latest = block
+  }
+}

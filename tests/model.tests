@@ -1,0 +1,86 @@
+// A plain model of the contract in README.md. It's also a caller that relies on nothing else.
+import awkward { Address, Allocator, OutOfMemory }
+
+// Small enough that generated steps often run out of room.
+pub const capacity = 400
+
+pub type Power = Int where 0 <= it <= 12
+
+// A `pick` chooses one of the live blocks.
+pub type Step =
+  | allocate(size: u8, power: Power)
+  | allocate_zeroed(size: u8, power: Power)
+  | resize(pick: u8, size: u8)
+  | write(pick: u8, at: u8, byte: u8)
+  | free(pick: u8)
+
+// A byte is none while the contract lets it be anything.
+data Block { address: Address, alignment: Int, bytes: List<u8?> }
+
+// All that a caller can see of a block.
+pub data Sighting { address: Address, bytes: List<u8> }
+
+// Takes the steps, expects the contract to hold after each, and returns all that it saw.
+pub fn follow(edit heap: Allocator, steps: [Step]) -> List<Sighting> {
+  var blocks = List<Block>(), seen = List<Sighting>()
+  for step in steps {
+    wanted = bytes_after(blocks, step)
+    take_step(edit heap, edit blocks, step) catch OutOfMemory(_) { expect wanted > capacity }
+    expect wanted > capacity or heap.bytes_in_use == wanted
+    expect heap.bytes_in_use == total(blocks) and total(blocks) <= capacity
+
+    for i, block in blocks {
+      expect block.address > 0 and block.address % block.alignment == 0
+      expect blocks[..i].all(other => ends_before(block, other) or ends_before(other, block))
+
+      bytes = copy heap.bytes(block.address, block.bytes.size)
+      for at, known in block.bytes { expect known is none or known == bytes[at] }
+      seen.push(Sighting { address: block.address, bytes })
+    }
+  }
+
+  seen
+}
+
+fn take_step(edit heap: Allocator, edit blocks: List<Block>, step: Step) {
+  match step {
+    :allocate(size, power) => {
+      address = heap.allocate(size, 1 << power)
+      blocks.push(Block { address, alignment: 1 << power, bytes: List<u8?>.filled(size, none) })
+    }
+    :allocate_zeroed(size, power) => {
+      address = heap.allocate_zeroed(size, 1 << power)
+      blocks.push(Block { address, alignment: 1 << power, bytes: List<u8?>.filled(size, 0) })
+    }
+    :resize(pick, size) => if picked(blocks, pick) is some(i) {
+      blocks[i].address = heap.resize(blocks[i].address, size)
+      blocks[i].bytes.truncate(size)
+      blocks[i].bytes.grow_to(size, none)
+    }
+    :write(pick, at, byte) => if picked(blocks, pick) is some(i) and blocks[i].bytes.size > 0 {
+      offset = Int(at) % blocks[i].bytes.size
+      heap.write(blocks[i].address + offset, [byte])
+      blocks[i].bytes[offset] = byte
+    }
+    :free(pick) => if picked(blocks, pick) is some(i) { heap.free(blocks.remove(i).address) }
+  }
+}
+
+// Returns the bytes that would be in use if the step succeeded.
+fn bytes_after(blocks: [Block], step: Step) -> Int {
+  total(blocks) + match step {
+    :allocate(size, _) | :allocate_zeroed(size, _) => Int(size)
+    :resize(pick, size) => picked(blocks, pick).map(i => Int(size) - blocks[i].bytes.size) else 0
+    :free(pick) => picked(blocks, pick).map(i => 0 - blocks[i].bytes.size) else 0
+    :write(_, _, _) => 0
+  }
+}
+
+fn total(blocks: [Block]) -> Int { blocks.sum(block => block.bytes.size) }
+
+// Even the address just past a block's end isn't in another block.
+fn ends_before(a: Block, b: Block) -> Bool { a.address + a.bytes.size < b.address }
+
+fn picked(blocks: [Block], pick: u8) -> Int? {
+  if blocks.is_empty() { none } else { Int(pick) % blocks.size }
+}
