@@ -1,0 +1,51 @@
+fn is_awkward(position: Int, end: Int, kept: [Int]) -> Bool { position < end or kept.has(position) }
+
+// A test that depends on four choices is a table with a bit for each set of them.
+fn table_fails(outcomes: Int, end: Int, kept: [Int]) -> Bool {
+  var set = 0
+  for position in 0..4 {
+    if is_awkward(position, end, kept) { set += 1 << position }
+  }
+
+  (outcomes >> set) % 2 == 1
+}
+
+test "for every test of four choices, the result fails, and passes without any one choice" {
+  // The top bit says that the test fails when all four are awkward.
+  for outcomes in 1 << 15..1 << 16 {
+    kept = isolate((end, listed) => table_fails(outcomes, end, listed)) else panic("nothing found")
+    expect table_fails(outcomes, 0, kept) and kept.is_sorted()
+    for dropped in kept {
+      expect not table_fails(outcomes, 0, kept.filter(p => p != dropped))
+    }
+  }
+}
+
+test "it finds exactly the choices that a failure needs" (positions: List<u32>) {
+  needed = Set.of(positions.map(position => Int(position))).keys().sorted()
+  expect isolate((end, kept) => needed.all(position => is_awkward(position, end, kept))) == needed
+}
+
+test "one choice in a million takes a few dozen runs" {
+  var runs = 0
+  found = isolate((end, kept) => {
+    runs += 1
+    is_awkward(999_999, end, kept)
+  })
+
+  expect found is some([999_999])
+  expect runs <= 40
+}
+
+test "of several choices that each break the test, it finds the earliest" {
+  found = isolate((end, kept) => [70, 12, 400].any(position => is_awkward(position, end, kept)))
+  expect found is some([12])
+}
+
+test "it gives up on a test that no longer fails" { expect isolate((_, _) => false) is none }
+
+test "it ends even if the test's results are random" {
+  for _ in 0..200 {
+    expect (isolate((_, _) => Random.below(2) == 0) else []).is_sorted()
+  }
+}
