@@ -22,6 +22,24 @@ OutOfMemory is Shown {
   }
 }
 
+// What a caller asked for.
+pub type Call =
+  | allocate(size: Size, alignment: Int)
+  | allocate_zeroed(size: Size, alignment: Int)
+  | resize(old_size: Size, size: Size)
+  | free(size: Size)
+
+Call is Shown {
+  fn text(self) -> Text {
+    match self {
+      :allocate(size, alignment) => "allocate({size}, alignment: {alignment})"
+      :allocate_zeroed(size, alignment) => "allocate_zeroed({size}, alignment: {alignment})"
+      :resize(old_size, size) => "resize(from {old_size} to {size})"
+      :free(size) => "free(a block of {size})"
+    }
+  }
+}
+
 pub type Allocator {
   plan: Plan,
   space: Space = Space.new(),
@@ -30,8 +48,8 @@ pub type Allocator {
   pub readonly capacity: Capacity,
   // The total size of the live blocks.
   pub readonly bytes_in_use: Size = 0,
-  // The calls of allocate, allocate_zeroed, resize and free that have succeeded.
-  pub readonly call_count: Size = 0,
+  // The calls that have succeeded. Call number n is calls[n - 1].
+  pub readonly calls: List<Call> = [],
 }
 
 // Returns an allocator whose awkward choices come from a seed. With seed 0, it's awkward at every
@@ -62,7 +80,10 @@ internal fn Allocator.following(take plan: Plan, capacity: Capacity) -> Allocato
 // Returns the address of a new block, which may hold anything.
 pub fn Allocator.allocate(edit self, size: Int, alignment: Int = 8) -> Address
     fails Misuse | OutOfMemory {
-  address = @allocate_zeroed(size, alignment)
+  block = @new_block(size, alignment)
+  @calls.push(:allocate(size, alignment))
+  @bytes_in_use += size
+  address = @place(block)
   @dirty(address, size)
   address
 }
@@ -70,12 +91,10 @@ pub fn Allocator.allocate(edit self, size: Int, alignment: Int = 8) -> Address
 // Returns the address of a new block of zeros.
 pub fn Allocator.allocate_zeroed(edit self, size: Int, alignment: Int = 8) -> Address
     fails Misuse | OutOfMemory {
-  valid_alignment = Alignment.of(alignment) else fail Misuse.bad_alignment(alignment)
-  @check_room(size, replacing: 0)
-
-  @call_count += 1
+  block = @new_block(size, alignment)
+  @calls.push(:allocate_zeroed(size, alignment))
   @bytes_in_use += size
-  @place(Block { contents: List.filled(size, u8(0)), alignment: valid_alignment })
+  @place(block)
 }
 
 // Changes a block's size, and returns its address, which may be a new one. The block keeps its
@@ -85,7 +104,7 @@ pub fn Allocator.resize(edit self, address: Address, size: Int) -> Address
   old_size = @space.size_of(address)
   @check_room(size, replacing: old_size)
 
-  @call_count += 1
+  @calls.push(:resize(old_size, size))
   @bytes_in_use += size - old_size
   @space.set_size(address, size)
   if size > old_size { @dirty(address + old_size, size - old_size) }
@@ -94,15 +113,15 @@ pub fn Allocator.resize(edit self, address: Address, size: Int) -> Address
   }
 
   // The old address is offered for reuse only afterward, or the block wouldn't move.
-  new_address = @place(@space.remove(address, :moved(@call_count)))
+  new_address = @place(@space.remove(address, :moved(@calls.size)))
   @vacated.push(address)
   new_address
 }
 
 // Ends a block. Its addresses mustn't be used again.
 pub fn Allocator.free(edit self, address: Address) fails Misuse {
-  block = @space.remove(address, :freed(@call_count + 1))
-  @call_count += 1
+  block = @space.remove(address, :freed(@calls.size + 1))
+  @calls.push(:free(block.contents.size))
   @bytes_in_use -= block.contents.size
   @vacated.push(address)
 }
@@ -128,14 +147,20 @@ pub fn Allocator.store(edit self, address: Address, value: Int) fails Misuse {
   @space.bytes(address, 8).store_le64(0, u64.wrap(value))
 }
 
+fn Allocator.new_block(self, size: Int, alignment: Int) -> Block fails Misuse | OutOfMemory {
+  valid_alignment = Alignment.of(alignment) else fail Misuse.bad_alignment(alignment)
+  @check_room(size, replacing: 0)
+  Block { contents: List.filled(size, u8(0)), alignment: valid_alignment }
+}
+
 fn Allocator.check_room(self, size: Int, replacing: Size) fails Misuse | OutOfMemory {
   if size < 0 { fail Misuse.bad_size(size) }
   if size > @capacity - @bytes_in_use + replacing { fail OutOfMemory { size, capacity: @capacity } }
 }
 
-// The methods below are about the latest call that was counted.
+// The methods below are about the latest call in `calls`.
 
-fn Allocator.choice(self, quirk: Quirk) -> Choice { Choice { call: @call_count, quirk } }
+fn Allocator.choice(self, quirk: Quirk) -> Choice { Choice { call: @calls.size, quirk } }
 
 fn Allocator.chooses(self, quirk: Quirk) -> Bool { @plan.is_awkward(@choice(quirk)) }
 
@@ -162,7 +187,7 @@ fn Allocator.offset(self, alignment: Alignment) -> Offset {
   }
 
   unit = max(alignment, normal_alignment)
-  @call_count % (offset_limit / unit) * unit
+  @calls.size % (offset_limit / unit) * unit
 }
 
 // Fills a block's new bytes with junk, unless that choice is normal.

@@ -34,7 +34,7 @@ test "the capacity can be used to the last byte, and a refusal changes nothing" 
   block = heap.allocate(6)
   expect heap.allocate(5) fails OutOfMemory { size: 5, capacity: 10 }
   expect heap.resize(block, each(11, Int.max_value())) fails OutOfMemory { .. }
-  expect heap.bytes_in_use == 6 and heap.call_count == 1
+  expect heap.bytes_in_use == 6 and heap.calls.size == 1
 
   heap.free(heap.resize(block, 10))
   expect heap.bytes_in_use == 0
@@ -140,4 +140,17 @@ test "an address isn't reused for a block that it would misalign" {
   var heap = Allocator(0)
   heap.free(heap.allocate(8, alignment: 1))
   expect heap.allocate(8, alignment: 2) % 2 == 0
+}
+
+test "the calls that succeed are listed in order" {
+  var heap = Allocator(0)
+  heap.free(heap.resize(heap.allocate(24), 10))
+  expect heap.allocate(-1) fails Misuse.bad_size(-1)
+  _ = heap.allocate_zeroed(0, alignment: 2)
+  expect heap.calls.map(call => "{call}") == [
+    "allocate(24, alignment: 8)",
+    "resize(from 24 to 10)",
+    "free(a block of 10)",
+    "allocate_zeroed(0, alignment: 2)",
+  ]
 }

@@ -7,6 +7,7 @@ import ./plan
 import ./space
 
 pub type Allocator = allocator.Allocator
+pub type Call = allocator.Call
 pub type Capacity = allocator.Capacity
 pub type OutOfMemory = allocator.OutOfMemory
 pub type Address = space.Address
