@@ -1,10 +1,13 @@
-// A test allocator that uses every freedom its contract allows.
+// A test allocator that uses every freedom its contract allows, and then isolates the choices that
+// break a test.
 
 pub module
 
-import ./allocator
-import ./plan
+import ./allocator { default_capacity }
+import ./plan { Plan }
+import ./search
 import ./space
+import ./verdict
 
 pub type Allocator = allocator.Allocator
 pub type Call = allocator.Call
@@ -15,3 +18,94 @@ pub type Misuse = space.Misuse
 pub type Ending = space.Ending
 pub type Choice = plan.Choice
 pub type Quirk = plan.Quirk
+pub type Verdict = verdict.Verdict
+pub type Finding = verdict.Finding
+pub type Culprit = verdict.Culprit
+
+// With this many repeats, a test that fails at random gets a finding once in 1,024 checks at most.
+const confirmations = 5
+
+pub data Options {
+  // The test is run with each of these, until it fails.
+  seeds: List<Int> = List.filled_by(16, seed => seed),
+  capacity: Capacity = default_capacity,
+} where not seeds.is_empty()
+
+// The failure of `ensure`.
+pub data Unmet { message: Text }
+
+Unmet is Shown {
+  fn text(self) -> Text { @message }
+}
+
+// Fails unless the condition holds. Use it in place of `expect` inside `check`, since an `expect`
+// would end the whole test before its cause could be found.
+pub fn ensure(condition: Bool, message: Str) fails Unmet {
+  if not condition { fail Unmet { message } }
+}
+
+// Runs a test on a normal heap, and then on awkward ones. If one of those makes it fail, this runs
+// it again with more and more choices returned to normal, and reports the ones that it still needs.
+pub fn check<E: Shown>(
+  subject: fn(edit Allocator) fails E,
+  options: Options = Options {},
+) -> Verdict {
+  if run(subject, Plan(0, 0, []), options) is :failed(failure) { return :fails_anyway(failure) }
+
+  for seed in options.seeds {
+    :failed(failure) = run(subject, Plan(seed, Int.max_value(), []), options) else continue
+    positions = search.isolate(
+      (end, kept) => run(subject, Plan(seed, end, kept), options) is :failed(_)
+    ) else return :unrepeatable(failure)
+    finding = confirm(subject, seed, positions, options) else return :unrepeatable(failure)
+    return :exposed(finding)
+  }
+
+  :passed
+}
+
+type Run = passed(List<Call>) | failed(Text)
+
+fn run<E: Shown>(subject: fn(edit Allocator) fails E, plan: Plan, options: Options) -> Run {
+  var heap = Allocator.following(plan, options.capacity)
+  subject(edit heap) catch failure { return :failed("{failure}") }
+  :passed(heap.calls)
+}
+
+// Returns none if a run passes where another failed. The repeats are back to back, so that a test
+// which fails on every nth run can't fall in step with them.
+fn run_repeatedly<E: Shown>(
+  subject: fn(edit Allocator) fails E,
+  plan: Plan,
+  options: Options,
+) -> Run? {
+  first = run(subject, plan, options)
+  for _ in 1..confirmations {
+    if (run(subject, plan, options) is :failed(_)) != (first is :failed(_)) { return none }
+  }
+
+  first
+}
+
+// Returns a finding only if the test repeatably fails with these choices, and passes without each.
+fn confirm<E: Shown>(
+  subject: fn(edit Allocator) fails E,
+  seed: Int,
+  positions: [Int],
+  options: Options,
+) -> Finding? {
+  if positions.is_empty() { return none }
+  :failed(failure) = try run_repeatedly(subject, Plan(seed, 0, positions), options) else return none
+
+  var culprits = List<Culprit>()
+  for index, position in positions {
+    others = search.without(positions, index)
+    :passed(calls) = try run_repeatedly(subject, Plan(seed, 0, others), options) else return none
+
+    // This run was the same as the failing one up to the choice, so it made the same call there.
+    choice = Choice.at(position)
+    culprits.push(Culprit { choice, call: try calls.get(choice.call - 1) })
+  }
+
+  Finding { seed, capacity: options.capacity, culprits, failure }
+}

@@ -1,0 +1,125 @@
+import awkward { Allocator, Choice, Finding, Options, Quirk, Verdict, check, ensure }
+import ./model { Step, capacity, follow }
+
+// Each of these has one habit.
+
+fn trusts_zeros(edit heap: Allocator) { ensure(heap.load(heap.allocate(8)) == 0, "not zero") }
+
+fn tags_low_bits(edit heap: Allocator) { ensure(heap.allocate(8) & 15 == 0, "no room for a tag") }
+
+fn orders_by_address(edit heap: Allocator) {
+  older = heap.allocate(8)
+  heap.free(older)
+  ensure(heap.allocate(8) > older, "out of order")
+}
+
+fn ignores_resize(edit heap: Allocator, size: Int) {
+  block = heap.allocate(16)
+  _ = heap.resize(block, size)
+  heap.store(block, 1)
+}
+
+fn uses_address_as_id(edit heap: Allocator) {
+  first = heap.allocate(8)
+  heap.free(first)
+  ensure(heap.allocate(8) != first, "two objects have one id")
+}
+
+fn found(verdict: Verdict) -> Finding {
+  :exposed(finding) = verdict else panic("the verdict was: {verdict}")
+  finding
+}
+
+fn blamed(verdict: Verdict) -> List<(Int, Quirk)> {
+  found(verdict).choices().map(choice => (Int(choice.call), choice.quirk))
+}
+
+test "each habit is traced to the one choice that breaks it" {
+  expect blamed(check(trusts_zeros)) == [(1, :dirty_contents)]
+  expect blamed(check(tags_low_bits)) == [(1, :minimal_alignment)]
+  expect blamed(check(orders_by_address)) == [(3, :falling_address)]
+  expect blamed(check((edit heap) => ignores_resize(edit heap, 8))) == [(2, :move_on_shrink)]
+  expect blamed(check((edit heap) => ignores_resize(edit heap, 32))) == [(2, :move_on_growth)]
+  expect blamed(check(uses_address_as_id)) == [(3, :immediate_reuse)]
+}
+
+test "a failure that takes two choices names both, with their calls and assumptions" {
+  verdict = check((edit heap) => {
+    block = heap.allocate(16)
+    is_dirty = heap.load(block) != 0
+    ensure(heap.resize(block, 8) == block or not is_dirty, "both went wrong")
+  })
+
+  expect "{verdict}" == """
+    fails with seed 0: both went wrong
+      call 1, allocate(16, alignment: 8), filled the new bytes with junk
+        dirty_contents: the code assumes that fresh memory is zero
+      call 2, resize(from 16 to 8), moved a block that didn't grow
+        move_on_shrink: the code assumes that shrinking never moves a block
+    """
+}
+
+// It copes with addresses that all rise or all fall.
+fn expects_one_direction(edit heap: Allocator) {
+  blocks = List.filled_by(8, _ => heap.allocate(8))
+  ensure(blocks.is_sorted() or blocks.reversed().is_sorted(), "out of order")
+}
+
+test "a habit that survives seed 0 is found by a mixed seed" {
+  expect check(expects_one_direction, Options { seeds: [0] }) == :passed
+  expect blamed(check(expects_one_direction)) is [(_, :falling_address)]
+}
+
+test "code that keeps to the contract passes" (seed: Int, steps: List<Step>) {
+  options = Options { seeds: [0, seed], capacity }
+  expect check((edit heap) => { _ = follow(edit heap, steps) }, options) == :passed
+}
+
+// Fails by a hash of all that it sees, so any choice may cause, hide or reveal the failure.
+fn is_chaotic(edit heap: Allocator, steps: [Step], salt: u64) -> Bool {
+  var digest = salt
+  for sighting in follow(edit heap, steps) {
+    digest = digest *% 31 +% u64(sighting.address)
+    for byte in sighting.bytes { digest = digest *% 31 +% u64(byte) }
+  }
+
+  digest % 7 == 0
+}
+
+test "the reported choices fail, and returning any one to normal passes" (
+  steps: List<Step>,
+  salt: u64,
+) {
+  options = Options { capacity }
+  verdict = check((edit heap) => ensure(not is_chaotic(edit heap, steps, salt), "chaos"), options)
+  expect verdict is not :unrepeatable(_)
+  :exposed(finding) = verdict else return
+
+  var replayed = finding.replay()
+  expect is_chaotic(edit replayed, steps, salt)
+  for culprit in finding.culprits {
+    expect replayed.calls[culprit.choice.call - 1] == culprit.call
+
+    others = finding.choices().filter(choice => choice != culprit.choice)
+    var heap = Allocator.with_choices(finding.seed, others, capacity)
+    expect not is_chaotic(edit heap, steps, salt)
+  }
+}
+
+test "a test that fails on a normal heap isn't blamed on a choice" {
+  verdict = check((edit heap) => { _ = heap.allocate(11) }, Options { capacity: 10 })
+  expect "{verdict}"
+    == "fails even on a normal heap: a block of 11 bytes doesn't fit in the capacity of 10"
+}
+
+test "a test that fails on just some of its runs isn't blamed on a choice" {
+  (period, is_once) = (each(2..12), each(false, true))
+  var runs = 0
+  verdict = check((edit heap) => {
+    for _ in 0..20 { _ = heap.allocate(8) }
+    runs += 1
+    ensure(if is_once { runs != period } else { runs % period != 0 }, "flaky")
+  })
+
+  expect "{verdict}" == "fails, but not repeatably: flaky"
+}

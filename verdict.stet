@@ -1,0 +1,47 @@
+// What a check found, as data and in words.
+import ./allocator { Allocator, Call, Capacity }
+import ./plan { Choice }
+
+// Each Text is the test's own failure.
+pub type Verdict =
+  | passed
+  | exposed(Finding)
+  // The test fails with every choice normal, so no choice is to blame.
+  | fails_anyway(Text)
+  // The test failed, but gave different results for the same choices.
+  | unrepeatable(Text)
+
+// Choices that together make a test fail, though it passes if any one of them is normal.
+pub data Finding { seed: Int, capacity: Capacity, culprits: List<Culprit>, failure: Text }
+
+// An awkward choice, and the call at which it was made.
+pub data Culprit { choice: Choice, call: Call }
+
+pub fn Finding.choices(self) -> List<Choice> { @culprits.map(culprit => culprit.choice) }
+
+// Returns a new allocator on which the test fails again in the same way.
+pub fn Finding.replay(self) -> Allocator { Allocator.with_choices(@seed, @choices(), @capacity) }
+
+Verdict is Shown {
+  fn text(self) -> Text {
+    match self {
+      :passed => "passed"
+      :exposed(finding) => "{finding}"
+      :fails_anyway(failure) => "fails even on a normal heap: {failure}"
+      :unrepeatable(failure) => "fails, but not repeatably: {failure}"
+    }
+  }
+}
+
+Finding is Shown {
+  fn text(self) -> Text {
+    var text = "fails with seed {@seed}: {@failure}"
+    for culprit in @culprits {
+      quirk = culprit.choice.quirk
+      text.add("\n  call {culprit.choice.call}, {culprit.call}, {quirk.behavior}")
+      text.add("\n    {quirk.name}: the code assumes that {quirk.assumption}")
+    }
+
+    text
+  }
+}
