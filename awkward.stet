@@ -3,6 +3,7 @@
 
 pub module
 
+import tasks
 import ./allocator { default_capacity }
 import ./plan { Plan }
 import ./search
@@ -29,7 +30,13 @@ pub data Options {
   // The test is run with each of these, until it fails.
   seeds: List<Int> = List.filled_by(16, seed => seed),
   capacity: Capacity = default_capacity,
+  // Limits on each run. With one on CPU time, a test that loops forever counts as failing. Leave
+  // plenty of room, or a correct test may be stopped too.
+  limits: tasks.Limits = tasks.Limits {},
 } where not seeds.is_empty()
+
+// A check was canceled, or the program began to shut down, before it had a verdict.
+pub data Canceled {}
 
 // The failure of `ensure`.
 pub data Unmet { message: Text }
@@ -46,10 +53,12 @@ pub fn ensure(condition: Bool, message: Str) fails Unmet {
 
 // Runs a test on a normal heap, and then on awkward ones. If one of those makes it fail, this runs
 // it again with more and more choices returned to normal, and reports the ones that it still needs.
+//
+// A run fails if `subject` fails, panics or goes over a limit.
 pub fn check<E: Shown>(
-  subject: fn(edit Allocator) fails E,
+  subject: concurrent fn(edit Allocator) fails E,
   options: Options = Options {},
-) -> Verdict {
+) -> Verdict fails Canceled uses tasks {
   if run(subject, Plan(0, 0, []), options) is :failed(failure) { return :fails_anyway(failure) }
 
   for seed in options.seeds {
@@ -66,16 +75,31 @@ pub fn check<E: Shown>(
 
 type Run = passed(List<Call>) | failed(Text)
 
-fn run<E: Shown>(subject: fn(edit Allocator) fails E, plan: Plan, options: Options) -> Run {
-  var heap = Allocator.following(plan, options.capacity)
-  subject(edit heap) catch failure { return :failed("{failure}") }
-  :passed(heap.calls)
+fn run<E: Shown>(
+  subject: concurrent fn(edit Allocator) fails E,
+  plan: Plan,
+  options: Options,
+) -> Run {
+  outcome = tasks.isolated(limits: options.limits, () => {
+    var heap = Allocator.following(plan, options.capacity)
+    subject(edit heap) catch failure { return Run.failed("{failure}") }
+    Run.passed(heap.calls)
+  }) catch tasks.StopReport(stop) {
+    match stop.reason {
+      :panic | :memory | :cpu => Run.failed("{stop}")
+      :canceled | :shutdown => fail Canceled {}
+    }
+  }
+
+  // A test whose waits were cut short may have failed for that reason alone.
+  if tasks.is_canceled() { fail Canceled {} }
+  outcome
 }
 
 // Returns none if a run passes where another failed. The repeats are back to back, so that a test
 // which fails on every nth run can't fall in step with them.
 fn run_repeatedly<E: Shown>(
-  subject: fn(edit Allocator) fails E,
+  subject: concurrent fn(edit Allocator) fails E,
   plan: Plan,
   options: Options,
 ) -> Run? {
@@ -89,7 +113,7 @@ fn run_repeatedly<E: Shown>(
 
 // Returns a finding only if the test repeatably fails with these choices, and passes without each.
 fn confirm<E: Shown>(
-  subject: fn(edit Allocator) fails E,
+  subject: concurrent fn(edit Allocator) fails E,
   seed: Int,
   positions: [Int],
   options: Options,

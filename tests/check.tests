@@ -1,4 +1,6 @@
-import awkward { Allocator, Choice, Finding, Options, Quirk, Verdict, check, ensure }
+import awkward { Allocator, Canceled, Choice, Finding, Options, Quirk, Verdict, check, ensure }
+import sim
+import tasks
 import ./model { Step, capacity, follow }
 
 // Each of these has one habit.
@@ -112,14 +114,47 @@ test "a test that fails on a normal heap isn't blamed on a choice" {
     == "fails even on a normal heap: a block of 11 bytes doesn't fit in the capacity of 10"
 }
 
-test "a test that fails on just some of its runs isn't blamed on a choice" {
+port Runs {
+  count() -> Int
+}
+
+shared type RunCounter { runs: Int = 0 }
+
+RunCounter is Runs {
+  fn count(edit self) -> Int {
+    @runs += 1
+    @runs
+  }
+}
+
+test "a test that fails on just some of its runs isn't blamed on a choice"
+    with Runs = RunCounter {} {
   (period, is_once) = (each(2..12), each(false, true))
-  var runs = 0
   verdict = check((edit heap) => {
     for _ in 0..20 { _ = heap.allocate(8) }
-    runs += 1
+    runs = Runs.count()
     ensure(if is_once { runs != period } else { runs % period != 0 }, "flaky")
   })
 
   expect "{verdict}" == "fails, but not repeatably: flaky"
+}
+
+test "a panic is traced to its choice like any other failure" {
+  sim.allow_panics(100)
+  finding = found(check((edit heap) => {
+    _ = heap.allocate(4)
+    index = heap.load(heap.allocate(8))
+    ensure(["tea", "coffee"][index] == "tea", "not tea")
+  }))
+
+  expect finding.failure == "the work panicked"
+  expect finding.culprits.map(culprit => culprit.call) == [:allocate(8, 8)]
+  expect finding.choices() == [Choice { call: 2, quirk: :dirty_contents }]
+}
+
+test "a check that's canceled gives no verdict" {
+  nap = each(700ms, 2s)
+  _ = tasks.within(1s, () => {
+    expect check((edit _heap) => ensure(tasks.sleep(nap) is :woke, "woken")) fails Canceled {}
+  })
 }
