@@ -193,12 +193,12 @@ fn Allocator.offset(self, alignment: Alignment) -> Offset {
 // Fills a block's new bytes with junk, unless that choice is normal.
 fn Allocator.dirty(edit self, address: Address, size: Size) fails Misuse {
   if not @chooses(:dirty_contents) { return }
-  rng = @plan.details(@choice(:dirty_contents))
-  fill_with_junk(edit @space.bytes(address, size), rng)
+  var rng = @plan.details(@choice(:dirty_contents))
+  fill_with_junk(edit @space.bytes(address, size), edit rng)
 }
 
 // No byte is left zero, so that code which expects a zero never gets one by luck.
-fn fill_with_junk(edit bytes: [u8], take rng: random.Rng) {
+fn fill_with_junk(edit bytes: [u8], edit rng: random.Rng) {
   whole_words = bytes.size / 8
   for i in 0..whole_words { bytes.store_le64(i * 8, rng.next() | 0x0101_0101_0101_0101) }
   for i in whole_words * 8..bytes.size { bytes[i] = u8.wrap(rng.next()) | 1 }
