@@ -1,0 +1,52 @@
+// Tries what only a built program shows: real limits on time and memory, and real sizes.
+import awkward { Allocator, Options, Verdict, check, ensure }
+import tasks
+
+fn ensure_blames(verdict: Verdict, call: Int, quirk: awkward.Quirk) {
+  ensure(
+    verdict is :exposed(finding) and finding.choices() == [awkward.Choice { call, quirk }],
+    "expected {quirk.name} at call {call}, but the test {verdict}",
+  )
+}
+
+// Waits for a lock that it never cleared.
+fn spins(edit heap: Allocator) {
+  lock = heap.allocate(8)
+  while heap.load(lock) != 0 {}
+}
+
+// Asks for as many bytes as a count that it never set.
+fn trusts_a_size(edit heap: Allocator) {
+  _ = heap.allocate(heap.load(heap.allocate(8)) & Int.max_value())
+}
+
+fn forgets_one_of_many(edit heap: Allocator) {
+  blocks = List.filled_by(100_000, i => if i == 76_543 {
+    heap.allocate(8)
+  } else {
+    heap.allocate_zeroed(8)
+  })
+
+  ensure(blocks.all(block => heap.load(block) == 0), "a count didn't start at 0")
+}
+
+fn fills_the_largest_block(edit heap: Allocator) {
+  size = 1 << 31
+  block = heap.allocate(size, alignment: 1 << 29)
+  heap.store(block + size - 8, 7)
+  moved = heap.resize(block, size)
+  ensure(moved != block and heap.load(moved + size - 8) == 7, "the largest block lost its end")
+}
+
+fn main() {
+  ensure_blames(
+    check(spins, Options { limits: tasks.Limits { cpu: :total(200ms) } }),
+    1,
+    :dirty_contents,
+  )
+  ensure_blames(check(trusts_a_size), 1, :dirty_contents)
+  ensure_blames(check(forgets_one_of_many), 76_544, :dirty_contents)
+
+  var heap = Allocator(0, capacity: 1 << 31)
+  fills_the_largest_block(edit heap)
+}
