@@ -2,7 +2,7 @@
 import random
 import ./plan { Choice, Plan, Quirk }
 import ./space {
-  Address, Alignment, Block, Direction, Misuse, Offset, Space, max_size, offset_limit,
+  Address, Alignment, Block, Direction, Misuse, Offset, Space, keeps, max_size, offset_limit,
 }
 
 // A normal block starts on a cache line, which suits any habit that real allocators have taught.
@@ -80,6 +80,13 @@ internal fn Allocator.following(take plan: Plan, capacity: Capacity) -> Allocato
 // Returns the address of a new block, which may hold anything.
 pub fn Allocator.allocate(edit self, size: Int, alignment: Int = 8) -> Address
     fails Misuse | OutOfMemory {
+  claim fails == not (old self).can_allocate(size, alignment)
+  claim if succeeds {
+    @has_added(old self, result, size, alignment)
+  } else {
+    identical(self, old self)
+  }
+
   block = @new_block(size, alignment)
   @calls.push(:allocate(size, alignment))
   @bytes_in_use += size
@@ -91,6 +98,17 @@ pub fn Allocator.allocate(edit self, size: Int, alignment: Int = 8) -> Address
 // Returns the address of a new block of zeros.
 pub fn Allocator.allocate_zeroed(edit self, size: Int, alignment: Int = 8) -> Address
     fails Misuse | OutOfMemory {
+  claim fails == not (old self).can_allocate(size, alignment)
+  claim if succeeds {
+    @has_added(old self, result, size, alignment)
+  } else {
+    identical(self, old self)
+  }
+
+  claim if succeeds {
+    @block_at(result) is some(added) and added.contents.all(byte => byte == 0)
+  }
+
   block = @new_block(size, alignment)
   @calls.push(:allocate_zeroed(size, alignment))
   @bytes_in_use += size
@@ -101,25 +119,50 @@ pub fn Allocator.allocate_zeroed(edit self, size: Int, alignment: Int = 8) -> Ad
 // alignment and as many of its bytes as fit. Added bytes may hold anything.
 pub fn Allocator.resize(edit self, address: Address, size: Int) -> Address
     fails Misuse | OutOfMemory {
+  claim succeeds
+    == ((old self).block_at(address) is some(before)
+      and (old self).has_room(size, before.contents.size))
+  claim if fails { identical(self, old self) }
+  claim if succeeds and (old self).block_at(address) is some(before) {
+    @block_at(result) is some(after)
+      and after.contents.size == size
+      and keeps(before, after)
+      and @bytes_in_use == old @bytes_in_use - before.contents.size + size
+      and (result == address or (result > 0 and result % before.alignment == 0))
+  }
+
+  claim if succeeds and result != address {
+    (old self).block_at(result) is none and @block_at(address) is none
+  }
+
+  claim if succeeds {
+    every other: Address {
+      other == address or other == result or @block_at(other) == (old self).block_at(other)
+    }
+  }
+
   old_size = @space.size_of(address)
   @check_room(size, replacing: old_size)
 
   @calls.push(:resize(old_size, size))
   @bytes_in_use += size - old_size
-  @space.set_size(address, size)
-  if size > old_size { @dirty(address + old_size, size - old_size) }
-  if not @chooses(if size > old_size { :move_on_growth } else { :move_on_shrink }) {
-    return address
-  }
-
-  // The old address is offered for reuse only afterward, or the block wouldn't move.
-  new_address = @place(@space.remove(address, :moved(@calls.size)))
-  @vacated.push(address)
-  new_address
+  @resize_in_place(address, old_size, size)
+  quirk: Quirk = if size > old_size { :move_on_growth } else { :move_on_shrink }
+  if @chooses(quirk) { @move(address) } else { address }
 }
 
 // Ends a block. Its addresses mustn't be used again.
 pub fn Allocator.free(edit self, address: Address) fails Misuse {
+  claim if (old self).block_at(address) is some(freed) {
+    succeeds
+      and @block_at(address) is none
+      and @bytes_in_use == old @bytes_in_use - freed.contents.size
+  } else {
+    fails and identical(self, old self)
+  }
+
+  claim @space.agrees_except_at(old @space, address)
+
   block = @space.remove(address, :freed(@calls.size + 1))
   @calls.push(:free(block.contents.size))
   @bytes_in_use -= block.contents.size
@@ -134,6 +177,21 @@ pub fn Allocator.bytes(self, address: Address, size: Int) -> edit [u8] fails Mis
 
 // Copies bytes into a block.
 pub fn Allocator.write(edit self, address: Address, bytes: [u8]) fails Misuse {
+  claim every start: Address {
+    if (old self).block_at(start) is some(before) {
+      if start <= address and address + bytes.size <= start + before.contents.size {
+        succeeds
+          and @block_at(start) is some(after)
+          and after.contents
+            == before.contents[..address - start]
+              + bytes
+              + before.contents[address - start + bytes.size..]
+      } else {
+        @block_at(start) == before
+      }
+    }
+  }
+
   @space.bytes(address, bytes.size).copy_from(bytes)
 }
 
@@ -164,6 +222,35 @@ fn Allocator.choice(self, quirk: Quirk) -> Choice { Choice { call: @calls.size, 
 
 fn Allocator.chooses(self, quirk: Quirk) -> Bool { @plan.is_awkward(@choice(quirk)) }
 
+fn Allocator.resize_in_place(edit self, address: Address, old_size: Size, size: Size) fails Misuse {
+  require size <= max_size
+  proved require @block_at(address) is some(block) and block.contents.size == old_size
+  claim succeeds and @space.agrees_except_at(old @space, address)
+  claim (old self).block_at(address) is some(before)
+    and @block_at(address) is some(after)
+    and after.contents.size == size
+    and keeps(before, after)
+
+  @space.set_size(address, size)
+  if size > old_size { @dirty(address + old_size, size - old_size) }
+}
+
+fn Allocator.move(edit self, address: Address) -> Address fails Misuse {
+  proved require @block_at(address) is not none
+  claim succeeds and result > 0 and @block_at(result) == (old self).block_at(address)
+  claim succeeds and @block_at(result) is some(block) and result % block.alignment == 0
+  claim succeeds
+    and (result == address or ((old self).block_at(result) is none and @block_at(address) is none))
+  claim succeeds and every other: Address {
+    other == address or other == result or @block_at(other) == (old self).block_at(other)
+  }
+
+  // The old address is offered for reuse only afterward, or the block wouldn't move.
+  new_address = @place(@space.remove(address, :moved(@calls.size)))
+  @vacated.push(address)
+  new_address
+}
+
 // Finds an address for a block.
 fn Allocator.place(edit self, take block: Block) -> Address {
   if @vacated.last() is some(address)
@@ -180,6 +267,8 @@ fn Allocator.place(edit self, take block: Block) -> Address {
 
 // Offsets differ from call to call, since a caller may hash the low bits of its addresses.
 fn Allocator.offset(self, alignment: Alignment) -> Offset {
+  claim result % alignment == 0
+
   if @chooses(:minimal_alignment) {
     var rng = @plan.details(@choice(:minimal_alignment))
     odd = 2 * rng.below(offset_limit / (2 * alignment)) + 1
@@ -202,4 +291,42 @@ fn fill_with_junk(edit bytes: [u8], edit rng: random.Rng) {
   whole_words = bytes.size / 8
   for i in 0..whole_words { bytes.store_le64(i * 8, rng.next() | 0x0101_0101_0101_0101) }
   for i in whole_words * 8..bytes.size { bytes[i] = u8.wrap(rng.next()) | 1 }
+}
+
+// The definitions below are only for claims.
+
+// The live block that starts at this address.
+spec fn Allocator.block_at(self, address: Address) -> Block? { @space.block_at(address) }
+
+spec fn Allocator.has_room(self, size: Int, replaced: Int) -> Bool {
+  size >= 0 and @bytes_in_use - replaced + size <= @capacity
+}
+
+spec fn Allocator.can_allocate(self, size: Int, alignment: Int) -> Bool {
+  alignment.is_power_of_two() and alignment <= 1 << 29 and @has_room(size, 0)
+}
+
+// Whether this has the earlier allocator's blocks, and one more of this size and alignment.
+spec fn Allocator.has_added(
+  self,
+  earlier: Allocator,
+  address: Address,
+  size: Int,
+  alignment: Int,
+) -> Bool {
+  address > 0
+    and address % alignment == 0
+    and earlier.block_at(address) is none
+    and @block_at(address) is some(block)
+    and block.contents.size == size
+    and block.alignment == alignment
+    and @space.agrees_except_at(earlier.space, address)
+    and @bytes_in_use == earlier.bytes_in_use + size
+}
+
+// Any range of a live block can be read, and has that block's bytes.
+pub proof fn reads_own_bytes(heap: Allocator, start: Address, at: Size, size: Size) {
+  claim if heap.block_at(start) is some(block) and at + size <= block.contents.size {
+    heap.bytes(start + at, size) returns bytes and bytes == block.contents[at..at + size]
+  }
 }

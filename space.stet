@@ -52,6 +52,7 @@ pub data Block { contents: List<u8>, alignment: Alignment } where contents.size 
 
 // A slot remembers a block that has left it, so that a stale address can be told from a wild one.
 type Slot { address: Address, block: Block, ending: Ending? = none }
+  where address > 0 and address % slot_size < offset_limit
 
 pub type Space { slots: List<Slot> = [] }
 
@@ -59,6 +60,10 @@ pub fn Space.new() -> Space { Space {} }
 
 // Puts a block in a slot that has never been used, above or below all the others.
 pub fn Space.add(edit self, direction: Direction, offset: Offset, take block: Block) -> Address {
+  claim result > 0 and result % slot_size == offset
+  claim (old self).block_at(result) is none and @block_at(result) == old block
+  claim @agrees_except_at(old self, result)
+
   distance = @slots.size + 1
   if distance >= middle_slot { panic("all 2^29 slots of the address space have been used") }
 
@@ -70,6 +75,10 @@ pub fn Space.add(edit self, direction: Direction, offset: Offset, take block: Bl
 
 // Puts a block at an address that another has left.
 pub fn Space.reuse(edit self, address: Address, take block: Block) {
+  claim address > 0
+  claim (old self).block_at(address) is none and @block_at(address) == old block
+  claim @agrees_except_at(old self, address)
+
   edit slot = @slots[index_of(address)]
   if slot.address != address or slot.ending is none { panic("the address isn't vacant") }
   slot = Slot { address, block }
@@ -77,6 +86,13 @@ pub fn Space.reuse(edit self, address: Address, take block: Block) {
 
 // Takes out the block that starts at this address.
 pub fn Space.remove(edit self, address: Address, ending: Ending) -> Block fails Misuse {
+  claim fails == ((old self).block_at(address) is none)
+  claim if succeeds {
+    (old self).block_at(address) == result and @block_at(address) is none
+  }
+
+  claim if succeeds { @agrees_except_at(old self, address) } else { identical(self, old self) }
+
   edit slot = @slots[@find_start(address)]
   slot.ending = ending
   replace(edit slot.block, Block { contents: [], alignment: 1 })
@@ -85,6 +101,12 @@ pub fn Space.remove(edit self, address: Address, ending: Ending) -> Block fails 
 // Shortens a block, or lengthens it with zeros, and leaves it where it is.
 pub fn Space.set_size(edit self, address: Address, size: Size) fails Misuse {
   require size <= max_size
+  claim fails == ((old self).block_at(address) is none)
+  claim if (old self).block_at(address) is some(before) {
+    @block_at(address) is some(after) and after.contents.size == size and keeps(before, after)
+  }
+
+  claim @agrees_except_at(old self, address)
 
   edit contents = @slots[@find_start(address)].block.contents
   if size >= contents.size {
@@ -126,3 +148,32 @@ fn Space.find_start(self, address: Address) -> Size fails Misuse {
 // Returns the index of the only slot that could hold this address. That slot may not be open yet,
 // or may have been opened on the other side of the middle.
 fn index_of(address: Address) -> Int { (address / slot_size - middle_slot).abs() - 1 }
+
+// The definitions below are only for claims.
+
+// The live block that starts at this address.
+pub spec fn Space.block_at(self, address: Address) -> Block? {
+  slot = try @slots.get(index_of(address))
+  if slot.address == address and slot.ending is none { slot.block } else { none }
+}
+
+pub spec fn Space.agrees_except_at(self, other: Space, changed: Address) -> Bool {
+  every address: Address {
+    address == changed or @block_at(address) == other.block_at(address)
+  }
+}
+
+// Whether a resized block has its old alignment, and as many of its old bytes as fit.
+pub spec fn keeps(before: Block, after: Block) -> Bool {
+  after.alignment == before.alignment
+    and every i in 0..min(before.contents.size, after.contents.size) {
+      after.contents[i] == before.contents[i]
+    }
+}
+
+// Not even the address just past a block's end is in another block.
+pub proof fn blocks_are_apart(space: Space, low: Address, high: Address) {
+  claim if low < high and space.block_at(low) is some(block) and space.block_at(high) is not none {
+    low + block.contents.size < high
+  }
+}
