@@ -20,6 +20,12 @@ fn trusts_a_size(edit heap: Allocator) {
   _ = heap.allocate(heap.load(heap.allocate(8)) & Int.max_value())
 }
 
+// Stays within the heap's capacity, but takes far more memory if a flag that it never set is on.
+fn hoards(edit heap: Allocator) {
+  is_on = heap.load(heap.allocate(8)) != 0
+  for _ in 0..if is_on { 256 } else { 1 } { _ = heap.allocate(1 << 20) }
+}
+
 fn forgets_one_of_many(edit heap: Allocator) {
   blocks = List.filled_by(100_000, i => if i == 76_543 {
     heap.allocate(8)
@@ -44,6 +50,8 @@ fn main() {
     1,
     :dirty_contents,
   )
+  small_memory = Options { limits: tasks.Limits { memory: 16 << 20 } }
+  ensure_blames(check(hoards, small_memory), 1, :dirty_contents)
   ensure_blames(check(trusts_a_size), 1, :dirty_contents)
   ensure_blames(check(forgets_one_of_many), 76_544, :dirty_contents)
 

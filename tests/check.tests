@@ -152,9 +152,40 @@ test "a panic is traced to its choice like any other failure" {
   expect finding.choices() == [Choice { call: 2, quirk: :dirty_contents }]
 }
 
+const small_memory = Options { limits: tasks.Limits { memory: 1 << 20 } }
+
+test "going over a memory limit is traced to its choice like any other failure" {
+  sim.allow_panics(100)
+  finding = found(
+    check((edit heap) => {
+      if heap.load(heap.allocate(8)) != 0 { _ = heap.allocate(8 << 20) }
+    }, small_memory)
+  )
+
+  expect finding.failure == "the work ran out of memory"
+  expect finding.choices() == [Choice { call: 1, quirk: :dirty_contents }]
+}
+
+test "going over a memory limit on the normal heap isn't blamed on a choice" {
+  sim.allow_panics(1)
+  expect check((edit heap) => { _ = heap.allocate(8 << 20) }, small_memory)
+    == :fails_anyway("the work ran out of memory")
+}
+
+test "a memory limit is for each run, and not for the whole check" {
+  expect check((edit heap) => { _ = heap.allocate(1 << 18) }, small_memory) == :passed
+}
+
 test "a check that's canceled gives no verdict" {
   nap = each(700ms, 2s)
   _ = tasks.within(1s, () => {
     expect check((edit _heap) => ensure(tasks.sleep(nap) is :woke, "woken")) fails Canceled {}
+  })
+}
+
+test "a run that ignores a cancel, and has to be stopped, isn't counted as a failure" {
+  options = Options { limits: tasks.Limits { stop_after_cancel: 10ms } }
+  _ = tasks.within(10ms, () => {
+    expect check((edit _heap) => loop { _ = tasks.sleep(1s) }, options) fails Canceled {}
   })
 }
