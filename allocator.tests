@@ -74,6 +74,15 @@ test "dirty contents fill only the bytes that a resize adds" {
   expect heap.bytes(block, 3) == [0, 0, 0] and not heap.bytes(block + 3, 17).has(0)
 }
 
+test "a large block is dirty from end to end, or else clean, whether it's new or has grown" {
+  size = each(4096, 4097, 65_543, (1 << 20) + 5)
+  is_dirty = each(false, true)
+  var heap = if is_dirty { Allocator(0) } else { Allocator.normal() }
+  for block in [heap.allocate(size), heap.resize(heap.allocate(0), size)] {
+    expect heap.bytes(block, size).count(byte => byte == 0) == if is_dirty { 0 } else { size }
+  }
+}
+
 test "a zeroed block is never dirty" (seed: Int) {
   var heap = Allocator(seed)
   expect heap.bytes(heap.allocate_zeroed(3), 3) == [0, 0, 0]

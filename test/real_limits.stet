@@ -39,6 +39,8 @@ fn forgets_one_of_many(edit heap: Allocator) {
 fn fills_the_largest_block(edit heap: Allocator) {
   size = 1 << 31
   block = heap.allocate(size, alignment: 1 << 29)
+  ensure(not heap.bytes(block, size).has(0), "the largest block isn't all junk")
+
   heap.store(block + size - 8, 7)
   moved = heap.resize(block, size)
   ensure(moved != block and heap.load(moved + size - 8) == 7, "the largest block lost its end")
