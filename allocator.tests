@@ -41,6 +41,12 @@ test "the capacity can be used to the last byte, and a refusal changes nothing" 
   expect heap.allocate(10) succeeds
 }
 
+test "the capacity is 1 GiB unless it's set, and can be up to 2 GiB" {
+  var heap = each(Allocator(), Allocator.normal(), Allocator.with_choices(1, []))
+  expect heap.allocate((1 << 30) + 1) fails OutOfMemory { capacity: 1_073_741_824, .. }
+  expect Capacity.of(1 << 31) is not none and Capacity.of((1 << 31) + 1) is none
+}
+
 test "a bad size or alignment is refused" {
   var heap = Allocator.normal()
   expect heap.allocate(-1) fails Misuse.bad_size(-1)

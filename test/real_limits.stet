@@ -1,5 +1,5 @@
 // Tries what only a built program shows: real limits on time and memory, and real sizes.
-import awkward { Allocator, Options, Verdict, check, ensure }
+import awkward { Allocator, Options, OutOfMemory, Verdict, check, ensure }
 import tasks
 
 fn ensure_blames(verdict: Verdict, call: Int, quirk: awkward.Quirk) {
@@ -36,6 +36,12 @@ fn forgets_one_of_many(edit heap: Allocator) {
   ensure(blocks.all(block => heap.load(block) == 0), "a count didn't start at 0")
 }
 
+fn fills_the_default_capacity(edit heap: Allocator) {
+  _ = heap.allocate_zeroed(1 << 30)
+  _ = heap.allocate(1) catch OutOfMemory(_) { return }
+  ensure(false, "the heap held more than 1 GiB")
+}
+
 fn fills_the_largest_block(edit heap: Allocator) {
   size = 1 << 31
   block = heap.allocate(size, alignment: 1 << 29)
@@ -56,6 +62,9 @@ fn main() {
   ensure_blames(check(hoards, small_memory), 1, :dirty_contents)
   ensure_blames(check(trusts_a_size), 1, :dirty_contents)
   ensure_blames(check(forgets_one_of_many), 76_544, :dirty_contents)
+
+  verdict = check(fills_the_default_capacity, Options { seeds: [0] })
+  ensure(verdict == :passed, "with 1 GiB in use, the test {verdict}")
 
   var heap = Allocator(0, capacity: 1 << 31)
   fills_the_largest_block(edit heap)

@@ -114,6 +114,20 @@ test "a test that fails on a normal heap isn't blamed on a choice" {
     == "fails even on a normal heap: a block of 11 bytes doesn't fit in the capacity of 10"
 }
 
+test "by default, a check tries seeds 0 to 15 on a heap of 1 GiB" {
+  expect Options {}.seeds == [0, 1, 2, 3, 4, 5, 6, 7, 8, 9, 10, 11, 12, 13, 14, 15]
+  expect check((edit heap) => ensure(heap.capacity == 1 << 30, "another capacity")) == :passed
+}
+
+test "a finding keeps the first seed that fails, and the capacity, for its replay" {
+  finding = found(check(trusts_zeros, Options { seeds: [7, 0], capacity: 64 }))
+  expect finding.seed == 7 and finding.capacity == 64
+
+  var replayed = finding.replay(), seeded = Allocator(7)
+  expect replayed.capacity == 64
+  expect replayed.load(replayed.allocate(8)) == seeded.load(seeded.allocate(8))
+}
+
 port Runs {
   count() -> Int
 }
