@@ -45,6 +45,38 @@ test "each habit is traced to the one choice that breaks it" {
   expect blamed(check(uses_address_as_id)) == [(3, :immediate_reuse)]
 }
 
+// Returns the lines of a report that come after the test's own failure.
+fn explanation(verdict: Verdict) -> List<Text> {
+  "{verdict}".lines()[1..].map(line => copy line.trim())
+}
+
+test "each habit's report says what the allocator did, and what the code assumed" {
+  expect explanation(check(trusts_zeros)) == [
+    "call 1, allocate(8, alignment: 8), filled the new bytes with junk",
+    "dirty_contents: the code assumes that fresh memory is zero",
+  ]
+  expect explanation(check(tags_low_bits)) == [
+    "call 1, allocate(8, alignment: 8), aligned the block no more than was asked",
+    "minimal_alignment: the code assumes that blocks are aligned more than was asked",
+  ]
+  expect explanation(check(orders_by_address)) == [
+    "call 3, allocate(8, alignment: 8), put the block below all the earlier ones",
+    "falling_address: the code assumes that addresses rise",
+  ]
+  expect explanation(check((edit heap) => ignores_resize(edit heap, 8))) == [
+    "call 2, resize(from 16 to 8), moved a block that didn't grow",
+    "move_on_shrink: the code assumes that shrinking never moves a block",
+  ]
+  expect explanation(check((edit heap) => ignores_resize(edit heap, 32))) == [
+    "call 2, resize(from 16 to 32), moved a block that had room to grow",
+    "move_on_growth: the code assumes that a block grows in place",
+  ]
+  expect explanation(check(uses_address_as_id)) == [
+    "call 3, allocate(8, alignment: 8), reused the address that was last given up",
+    "immediate_reuse: the code assumes that an old address doesn't come back",
+  ]
+}
+
 test "a failure that takes two choices names both, with their calls and assumptions" {
   verdict = check((edit heap) => {
     block = heap.allocate(16)
