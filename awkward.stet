@@ -128,7 +128,7 @@ fn confirm<E: Shown>(
 
     // This run was the same as the failing one up to the choice, so it made the same call there.
     choice = Choice.at(position)
-    culprits.push(Culprit { choice, call: try calls.get(choice.call - 1) })
+    culprits.push(Culprit { choice, call: calls.get(choice.call - 1) })
   }
 
   Finding { seed, capacity: options.capacity, culprits, failure }

@@ -14,8 +14,9 @@ pub type Verdict =
 // Choices that together make a test fail, though it passes if any one of them is normal.
 pub data Finding { seed: Int, capacity: Capacity, culprits: List<Culprit>, failure: Text }
 
-// An awkward choice, and the call at which it was made.
-pub data Culprit { choice: Choice, call: Call }
+// An awkward choice, and the call at which it was made. That's none if only a copy of the test's
+// heap got the call, since a copy lists its calls for itself.
+pub data Culprit { choice: Choice, call: Call? }
 
 pub fn Finding.choices(self) -> List<Choice> { @culprits.map(culprit => culprit.choice) }
 
@@ -38,7 +39,8 @@ Finding is Shown {
     var text = "fails with seed {@seed}: {@failure}"
     for culprit in @culprits {
       quirk = culprit.choice.quirk
-      text.add("\n  call {culprit.choice.call}, {culprit.call}, {quirk.behavior}")
+      call = culprit.call.map(call => "{call}") else "on a copy of the heap"
+      text.add("\n  call {culprit.choice.call}, {call}, {quirk.behavior}")
       text.add("\n    {quirk.name}: the code assumes that {quirk.assumption}")
     }
 

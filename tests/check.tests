@@ -93,6 +93,27 @@ test "a failure that takes two choices names both, with their calls and assumpti
     """
 }
 
+// It keeps a heap of its own, so it's given a copy of the test's.
+data Counter { heap: Allocator, address: Int }
+
+fn Counter.new(take heap: Allocator) -> Counter {
+  address = heap.allocate(8)
+  Counter { heap, address }
+}
+
+test "a habit is traced even if the code works on a copy of the heap" {
+  verdict = check((edit heap) => {
+    counter = Counter(heap)
+    ensure(counter.heap.load(counter.address) == 0, "not zero")
+  })
+
+  expect "{verdict}" == """
+    fails with seed 0: not zero
+      call 1, on a copy of the heap, filled the new bytes with junk
+        dirty_contents: the code assumes that fresh memory is zero
+    """
+}
+
 // It copes with addresses that all rise or all fall.
 fn expects_one_direction(edit heap: Allocator) {
   blocks = List.filled_by(8, _ => heap.allocate(8))
