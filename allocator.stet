@@ -2,7 +2,8 @@
 import random
 import ./plan { Choice, Plan, Quirk }
 import ./space {
-  Address, Alignment, Block, Direction, Misuse, Offset, Space, keeps, max_size, offset_limit,
+  Address, Alignment, Block, Direction, Misuse, Offset, Space, is_inside, keeps, max_size,
+  offset_limit,
 }
 
 // A normal block starts on a cache line, which suits any habit that real allocators have taught.
@@ -177,32 +178,30 @@ pub fn Allocator.bytes(self, address: Address, size: Int) -> edit [u8] fails Mis
 
 // Copies bytes into a block.
 pub fn Allocator.write(edit self, address: Address, bytes: [u8]) fails Misuse {
-  claim every start: Address {
-    if (old self).block_at(start) is some(before) {
-      if start <= address and address + bytes.size <= start + before.contents.size {
-        succeeds
-          and @block_at(start) is some(after)
-          and after.contents
-            == before.contents[..address - start]
-              + bytes
-              + before.contents[address - start + bytes.size..]
-      } else {
-        @block_at(start) == before
-      }
-    }
-  }
+  claim succeeds == (old @space).holds(address, bytes.size)
+  claim if succeeds { @has_written(old self, address, bytes) } else { identical(self, old self) }
 
-  @space.bytes(address, bytes.size).copy_from(bytes)
+  @bytes(address, bytes.size).copy_from(bytes)
 }
 
 // Reads a number or an address from eight bytes, with the lowest first.
 pub fn Allocator.load(self, address: Address) -> Int fails Misuse {
-  Int.wrap(@space.bytes(address, 8).load_le64(0))
+  claim succeeds == @space.holds(address, 8)
+  claim if succeeds { @bytes(address, 8) == bytes_of(result) }
+
+  Int.wrap(@bytes(address, 8).load_le64(0))
 }
 
 // Writes a number or an address in eight bytes, with the lowest first.
 pub fn Allocator.store(edit self, address: Address, value: Int) fails Misuse {
-  @space.bytes(address, 8).store_le64(0, u64.wrap(value))
+  claim succeeds == (old @space).holds(address, 8)
+  claim if succeeds {
+    @has_written(old self, address, bytes_of(value)) and @load(address) == value
+  } else {
+    identical(self, old self)
+  }
+
+  @bytes(address, 8).store_le64(0, u64.wrap(value))
 }
 
 fn Allocator.new_block(self, size: Int, alignment: Int) -> Block fails Misuse | OutOfMemory {
@@ -324,9 +323,31 @@ spec fn Allocator.has_added(
     and @bytes_in_use == earlier.bytes_in_use + size
 }
 
+// Whether this is the earlier allocator with these bytes at this address, and no other change.
+spec fn Allocator.has_written(self, earlier: Allocator, address: Address, bytes: [u8]) -> Bool {
+  identical(self, Allocator { ..earlier, space: @space }) and every start: Address {
+    at = address - start
+    if earlier.block_at(start) is some(before) and is_inside(at, bytes.size, before) {
+      @block_at(start) is some(after)
+        and after.alignment == before.alignment
+        and after.contents == before.contents[..at] + bytes + before.contents[at + bytes.size..]
+    } else {
+      @block_at(start) == earlier.block_at(start)
+    }
+  }
+}
+
+// A number's eight bytes in two's complement, with the lowest first.
+spec fn bytes_of(value: Int) -> [u8] { u64.wrap(value).le_bytes() }
+
 // Any range of a live block can be read, and has that block's bytes.
 pub proof fn reads_own_bytes(heap: Allocator, start: Address, at: Size, size: Size) {
   claim if heap.block_at(start) is some(block) and at + size <= block.contents.size {
     heap.bytes(start + at, size) returns bytes and bytes == block.contents[at..at + size]
   }
+}
+
+// No other range can be read or changed.
+pub proof fn refuses_other_ranges(heap: Allocator, address: Address, size: Int) {
+  claim if heap.bytes(address, size) returns _ { heap.space.holds(address, size) }
 }

@@ -21,6 +21,15 @@ test "a number reads back as it was stored" (value: Int) {
   expect heap.store(block + 2, value) fails :out_of_bounds(_, 8)
 }
 
+test "a load or a store that's partly outside its block is refused, and changes nothing" {
+  var heap = Allocator.normal()
+  block = heap.allocate(9)
+  address = block + each(-8, -1, 2, 9)
+  expect heap.load(address) fails :out_of_bounds(_, 8)
+  expect heap.store(address, -1) fails :out_of_bounds(_, 8)
+  expect heap.bytes(block, 9).all(byte => byte == 0)
+}
+
 test "bytes can be edited in place, and copied to a range that overlaps them" {
   var heap = Allocator.normal()
   block = heap.allocate(4)

@@ -55,6 +55,9 @@ type Slot { address: Address, block: Block, ending: Ending? = none }
   where address > 0 and address % slot_size < offset_limit
 
 pub type Space { slots: List<Slot> = [] }
+  claim @slots.size < middle_slot
+  claim every index, slot in @slots { index_of(slot.address) == index }
+  claim every slot in @slots { slot.ending is none or slot.block.contents.is_empty() }
 
 pub fn Space.new() -> Space { Space {} }
 
@@ -126,15 +129,25 @@ pub fn Space.size_of(self, address: Address) -> Size fails Misuse {
 
 // Returns a range of bytes, which has to be inside one block.
 pub fn Space.bytes(self, address: Address, size: Int) -> edit [u8] fails Misuse {
-  if size < 0 { fail :bad_size(size) }
-  edit slot = @slots.get(index_of(address)) else fail :out_of_bounds(address, size)
+  edit slot = @slots[@find_range(address, size)]
   start = address - slot.address
+  slot.block.contents[start..start + size]
+}
+
+fn Space.find_range(self, address: Address, size: Int) -> Size fails Misuse {
+  claim succeeds == @holds(address, size)
+
+  if size < 0 { fail :bad_size(size) }
+  index = index_of(address)
+  slot = @slots.get(index) else fail :out_of_bounds(address, size)
   if slot.ending is some(ending) and slot.address / slot_size == address / slot_size {
     fail :stale(address, ending)
   }
 
+  start = address - slot.address
   if start < 0 or size > slot.block.contents.size - start { fail :out_of_bounds(address, size) }
-  slot.block.contents[start..start + size]
+  prove @block_at(slot.address) == slot.block
+  index
 }
 
 fn Space.find_start(self, address: Address) -> Size fails Misuse {
@@ -155,6 +168,17 @@ fn index_of(address: Address) -> Int { (address / slot_size - middle_slot).abs()
 pub spec fn Space.block_at(self, address: Address) -> Block? {
   slot = try @slots.get(index_of(address))
   if slot.address == address and slot.ending is none { slot.block } else { none }
+}
+
+// Whether a range is all inside one live block.
+pub spec fn Space.holds(self, address: Address, size: Int) -> Bool {
+  any start: Address {
+    @block_at(start) is some(block) and is_inside(address - start, size, block)
+  }
+}
+
+pub spec fn is_inside(at: Int, size: Int, block: Block) -> Bool {
+  0 <= at <= at + size <= block.contents.size
 }
 
 pub spec fn Space.agrees_except_at(self, other: Space, changed: Address) -> Bool {
