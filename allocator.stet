@@ -52,6 +52,7 @@ pub type Allocator {
   // The calls that have succeeded. Call number n is calls[n - 1].
   pub readonly calls: List<Call> = [],
 }
+  claim @bytes_in_use == @space.total() and @bytes_in_use <= @capacity
 
 // Returns an allocator whose awkward choices come from a seed. With seed 0, it's awkward at every
 // chance, and each other seed has its own mix.
@@ -90,7 +91,6 @@ pub fn Allocator.allocate(edit self, size: Int, alignment: Int = 8) -> Address
 
   block = @new_block(size, alignment)
   @calls.push(:allocate(size, alignment))
-  @bytes_in_use += size
   address = @place(block)
   @dirty(address, size)
   address
@@ -112,7 +112,6 @@ pub fn Allocator.allocate_zeroed(edit self, size: Int, alignment: Int = 8) -> Ad
 
   block = @new_block(size, alignment)
   @calls.push(:allocate_zeroed(size, alignment))
-  @bytes_in_use += size
   @place(block)
 }
 
@@ -146,7 +145,6 @@ pub fn Allocator.resize(edit self, address: Address, size: Int) -> Address
   @check_room(size, replacing: old_size)
 
   @calls.push(:resize(old_size, size))
-  @bytes_in_use += size - old_size
   @resize_in_place(address, old_size, size)
   quirk: Quirk = if size > old_size { :move_on_growth } else { :move_on_shrink }
   if @chooses(quirk) { @move(address) } else { address }
@@ -222,7 +220,7 @@ fn Allocator.choice(self, quirk: Quirk) -> Choice { Choice { call: @calls.size, 
 fn Allocator.chooses(self, quirk: Quirk) -> Bool { @plan.is_awkward(@choice(quirk)) }
 
 fn Allocator.resize_in_place(edit self, address: Address, old_size: Size, size: Size) fails Misuse {
-  require size <= max_size
+  proved require @has_room(size, old_size)
   proved require @block_at(address) is some(block) and block.contents.size == old_size
   claim succeeds and @space.agrees_except_at(old @space, address)
   claim (old self).block_at(address) is some(before)
@@ -231,6 +229,7 @@ fn Allocator.resize_in_place(edit self, address: Address, old_size: Size, size: 
     and keeps(before, after)
 
   @space.set_size(address, size)
+  @bytes_in_use += size - old_size
   if size > old_size { @dirty(address + old_size, size - old_size) }
 }
 
@@ -245,23 +244,30 @@ fn Allocator.move(edit self, address: Address) -> Address fails Misuse {
   }
 
   // The old address is offered for reuse only afterward, or the block wouldn't move.
-  new_address = @place(@space.remove(address, :moved(@calls.size)))
+  block = @space.remove(address, :moved(@calls.size))
+  @bytes_in_use -= block.contents.size
+  new_address = @place(block)
   @vacated.push(address)
   new_address
 }
 
 // Finds an address for a block.
 fn Allocator.place(edit self, take block: Block) -> Address {
+  proved require @has_room(block.contents.size, 0)
+
   if @vacated.last() is some(address)
       and address % block.alignment == 0
       and @chooses(:immediate_reuse) {
     @vacated.pop()
+    @bytes_in_use += block.contents.size
     @space.reuse(address, block)
     return address
   }
 
   direction: Direction = if @chooses(:falling_address) { :down } else { :up }
-  @space.add(direction, @offset(block.alignment), block)
+  offset = @offset(block.alignment)
+  @bytes_in_use += block.contents.size
+  @space.add(direction, offset, block)
 }
 
 // Offsets differ from call to call, since a caller may hash the low bits of its addresses.

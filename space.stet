@@ -66,6 +66,7 @@ pub fn Space.add(edit self, direction: Direction, offset: Offset, take block: Bl
   claim result > 0 and result % slot_size == offset
   claim (old self).block_at(result) is none and @block_at(result) == old block
   claim @agrees_except_at(old self, result)
+  claim @total() == (old self).total() + (old block).contents.size
 
   distance = @slots.size + 1
   if distance >= middle_slot { panic("all 2^29 slots of the address space have been used") }
@@ -81,6 +82,7 @@ pub fn Space.reuse(edit self, address: Address, take block: Block) {
   claim address > 0
   claim (old self).block_at(address) is none and @block_at(address) == old block
   claim @agrees_except_at(old self, address)
+  claim @total() == (old self).total() + (old block).contents.size
 
   edit slot = @slots[index_of(address)]
   if slot.address != address or slot.ending is none { panic("the address isn't vacant") }
@@ -91,7 +93,9 @@ pub fn Space.reuse(edit self, address: Address, take block: Block) {
 pub fn Space.remove(edit self, address: Address, ending: Ending) -> Block fails Misuse {
   claim fails == ((old self).block_at(address) is none)
   claim if succeeds {
-    (old self).block_at(address) == result and @block_at(address) is none
+    (old self).block_at(address) == result
+      and @block_at(address) is none
+      and @total() == (old self).total() - result.contents.size
   }
 
   claim if succeeds { @agrees_except_at(old self, address) } else { identical(self, old self) }
@@ -106,7 +110,10 @@ pub fn Space.set_size(edit self, address: Address, size: Size) fails Misuse {
   require size <= max_size
   claim fails == ((old self).block_at(address) is none)
   claim if (old self).block_at(address) is some(before) {
-    @block_at(address) is some(after) and after.contents.size == size and keeps(before, after)
+    @block_at(address) is some(after)
+      and after.contents.size == size
+      and keeps(before, after)
+      and @total() == (old self).total() - before.contents.size + size
   }
 
   claim @agrees_except_at(old self, address)
@@ -168,6 +175,11 @@ fn index_of(address: Address) -> Int { (address / slot_size - middle_slot).abs()
 pub spec fn Space.block_at(self, address: Address) -> Block? {
   slot = try @slots.get(index_of(address))
   if slot.address == address and slot.ending is none { slot.block } else { none }
+}
+
+// The total size of the live blocks.
+pub spec fn Space.total(self) -> Int {
+  @slots.sum(slot => if slot.ending is none { slot.block.contents.size } else { 0 })
 }
 
 // Whether a range is all inside one live block.
