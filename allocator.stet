@@ -3,7 +3,7 @@ import random
 import ./plan { Choice, Plan, Quirk }
 import ./space {
   Address, Alignment, Block, Direction, Misuse, Offset, Space, is_inside, keeps, max_size,
-  offset_limit,
+  offset_limit, out_of_addresses,
 }
 
 // A normal block starts on a cache line, which suits any habit that real allocators have taught.
@@ -53,6 +53,10 @@ pub type Allocator {
   pub readonly calls: List<Call> = [],
 }
   claim @bytes_in_use == @space.total() and @bytes_in_use <= @capacity
+  claim every address in @vacated { @space.is_vacant(address) }
+  claim every i in 0..@vacated.size {
+    every j in 0..i { @vacated[j] != @vacated[i] }
+  }
 
 // Returns an allocator whose awkward choices come from a seed. With seed 0, it's awkward at every
 // chance, and each other seed has its own mix.
@@ -82,6 +86,7 @@ internal fn Allocator.following(take plan: Plan, capacity: Capacity) -> Allocato
 // Returns the address of a new block, which may hold anything.
 pub fn Allocator.allocate(edit self, size: Int, alignment: Int = 8) -> Address
     fails Misuse | OutOfMemory {
+  claim never panics except [out_of_addresses]
   claim fails == not (old self).can_allocate(size, alignment)
   claim if succeeds {
     @has_added(old self, result, size, alignment)
@@ -99,6 +104,7 @@ pub fn Allocator.allocate(edit self, size: Int, alignment: Int = 8) -> Address
 // Returns the address of a new block of zeros.
 pub fn Allocator.allocate_zeroed(edit self, size: Int, alignment: Int = 8) -> Address
     fails Misuse | OutOfMemory {
+  claim never panics except [out_of_addresses]
   claim fails == not (old self).can_allocate(size, alignment)
   claim if succeeds {
     @has_added(old self, result, size, alignment)
@@ -119,6 +125,7 @@ pub fn Allocator.allocate_zeroed(edit self, size: Int, alignment: Int = 8) -> Ad
 // alignment and as many of its bytes as fit. Added bytes may hold anything.
 pub fn Allocator.resize(edit self, address: Address, size: Int) -> Address
     fails Misuse | OutOfMemory {
+  claim never panics except [out_of_addresses]
   claim succeeds
     == ((old self).block_at(address) is some(before)
       and (old self).has_room(size, before.contents.size))
@@ -152,6 +159,7 @@ pub fn Allocator.resize(edit self, address: Address, size: Int) -> Address
 
 // Ends a block. Its addresses mustn't be used again.
 pub fn Allocator.free(edit self, address: Address) fails Misuse {
+  claim never panics
   claim if (old self).block_at(address) is some(freed) {
     succeeds
       and @block_at(address) is none
@@ -176,6 +184,7 @@ pub fn Allocator.bytes(self, address: Address, size: Int) -> edit [u8] fails Mis
 
 // Copies bytes into a block.
 pub fn Allocator.write(edit self, address: Address, bytes: [u8]) fails Misuse {
+  claim never panics
   claim succeeds == (old @space).holds(address, bytes.size)
   claim if succeeds { @has_written(old self, address, bytes) } else { identical(self, old self) }
 
@@ -184,6 +193,7 @@ pub fn Allocator.write(edit self, address: Address, bytes: [u8]) fails Misuse {
 
 // Reads a number or an address from eight bytes, with the lowest first.
 pub fn Allocator.load(self, address: Address) -> Int fails Misuse {
+  claim never panics
   claim succeeds == @space.holds(address, 8)
   claim if succeeds { @bytes(address, 8) == bytes_of(result) }
 
@@ -192,6 +202,7 @@ pub fn Allocator.load(self, address: Address) -> Int fails Misuse {
 
 // Writes a number or an address in eight bytes, with the lowest first.
 pub fn Allocator.store(edit self, address: Address, value: Int) fails Misuse {
+  claim never panics
   claim succeeds == (old @space).holds(address, 8)
   claim if succeeds {
     @has_written(old self, address, bytes_of(value)) and @load(address) == value

@@ -64,12 +64,12 @@ pub fn Space.new() -> Space { Space {} }
 // Puts a block in a slot that has never been used, above or below all the others.
 pub fn Space.add(edit self, direction: Direction, offset: Offset, take block: Block) -> Address {
   claim result > 0 and result % slot_size == offset
-  claim (old self).block_at(result) is none and @block_at(result) == old block
+  claim not (old self).has_used(result) and @block_at(result) == old block
   claim @agrees_except_at(old self, result)
   claim @total() == (old self).total() + (old block).contents.size
 
   distance = @slots.size + 1
-  if distance >= middle_slot { panic("all 2^29 slots of the address space have been used") }
+  if distance >= middle_slot { out_of_addresses() }
 
   number = if direction == :up { middle_slot + distance } else { middle_slot - distance }
   address = number * slot_size + offset
@@ -77,16 +77,16 @@ pub fn Space.add(edit self, direction: Direction, offset: Offset, take block: Bl
   address
 }
 
+pub fn out_of_addresses() -> never { panic("all 2^29 slots of the address space have been used") }
+
 // Puts a block at an address that another has left.
 pub fn Space.reuse(edit self, address: Address, take block: Block) {
-  claim address > 0
-  claim (old self).block_at(address) is none and @block_at(address) == old block
+  proved require @is_vacant(address)
+  claim address > 0 and @block_at(address) == old block
   claim @agrees_except_at(old self, address)
   claim @total() == (old self).total() + (old block).contents.size
 
-  edit slot = @slots[index_of(address)]
-  if slot.address != address or slot.ending is none { panic("the address isn't vacant") }
-  slot = Slot { address, block }
+  @slots[index_of(address)] = Slot { address, block }
 }
 
 // Takes out the block that starts at this address.
@@ -94,7 +94,7 @@ pub fn Space.remove(edit self, address: Address, ending: Ending) -> Block fails 
   claim fails == ((old self).block_at(address) is none)
   claim if succeeds {
     (old self).block_at(address) == result
-      and @block_at(address) is none
+      and @is_vacant(address)
       and @total() == (old self).total() - result.contents.size
   }
 
@@ -177,6 +177,15 @@ pub spec fn Space.block_at(self, address: Address) -> Block? {
   if slot.address == address and slot.ending is none { slot.block } else { none }
 }
 
+// Whether a block has ever started at this address.
+pub spec fn Space.has_used(self, address: Address) -> Bool {
+  @slots.get(index_of(address)) is some(slot) and slot.address == address
+}
+
+pub spec fn Space.is_vacant(self, address: Address) -> Bool {
+  @has_used(address) and @block_at(address) is none
+}
+
 // The total size of the live blocks.
 pub spec fn Space.total(self) -> Int {
   @slots.sum(slot => if slot.ending is none { slot.block.contents.size } else { 0 })
@@ -195,7 +204,9 @@ pub spec fn is_inside(at: Int, size: Int, block: Block) -> Bool {
 
 pub spec fn Space.agrees_except_at(self, other: Space, changed: Address) -> Bool {
   every address: Address {
-    address == changed or @block_at(address) == other.block_at(address)
+    address == changed
+      or (@block_at(address) == other.block_at(address)
+        and @has_used(address) == other.has_used(address))
   }
 }
 
