@@ -94,6 +94,8 @@ pub fn Allocator.allocate(edit self, size: Int, alignment: Int = 8) -> Address
     identical(self, old self)
   }
 
+  claim if succeeds { @is_filled_as_chosen(result, from: 0) }
+
   block = @new_block(size, alignment)
   @calls.push(:allocate(size, alignment))
   address = @place(block)
@@ -146,6 +148,10 @@ pub fn Allocator.resize(edit self, address: Address, size: Int) -> Address
     every other: Address {
       other == address or other == result or @block_at(other) == (old self).block_at(other)
     }
+  }
+
+  claim if succeeds and (old self).block_at(address) is some(before) {
+    @is_filled_as_chosen(result, from: before.contents.size)
   }
 
   old_size = @space.size_of(address)
@@ -238,6 +244,7 @@ fn Allocator.resize_in_place(edit self, address: Address, old_size: Size, size: 
     and @block_at(address) is some(after)
     and after.contents.size == size
     and keeps(before, after)
+  claim @is_filled_as_chosen(address, from: old_size)
 
   @space.set_size(address, size)
   @bytes_in_use += size - old_size
@@ -304,9 +311,20 @@ fn Allocator.dirty(edit self, address: Address, size: Size) fails Misuse {
 
 // No byte is left zero, so that code which expects a zero never gets one by luck.
 fn fill_with_junk(edit bytes: [u8], edit rng: random.Rng) {
+  claim every byte in bytes { byte != 0 }
+
   whole_words = bytes.size / 8
-  for i in 0..whole_words { bytes.store_le64(i * 8, rng.next() | 0x0101_0101_0101_0101) }
-  for i in whole_words * 8..bytes.size { bytes[i] = u8.wrap(rng.next()) | 1 }
+  for i in 0..whole_words {
+    invariant every at in 0..i * 8 { bytes[at] != 0 }
+
+    bytes.store_le64(i * 8, rng.next() | 0x0101_0101_0101_0101)
+  }
+
+  for i in whole_words * 8..bytes.size {
+    invariant every at in 0..i { bytes[at] != 0 }
+
+    bytes[i] = u8.wrap(rng.next()) | 1
+  }
 }
 
 // The definitions below are only for claims.
@@ -338,6 +356,18 @@ spec fn Allocator.has_added(
     and block.alignment == alignment
     and @space.agrees_except_at(earlier.space, address)
     and @bytes_in_use == earlier.bytes_in_use + size
+}
+
+// Whether a quirk was to be awkward at the latest call.
+spec fn Allocator.chose(self, quirk: Quirk) -> Bool {
+  @plan.is_awkward(Choice { call: @calls.size, quirk })
+}
+
+// Whether the bytes that the latest call added to a block are all junk, or else all zero.
+spec fn Allocator.is_filled_as_chosen(self, address: Address, from: Size) -> Bool {
+  @block_at(address) is some(block) and every at in from..block.contents.size {
+    (block.contents[at] != 0) == @chose(:dirty_contents)
+  }
 }
 
 // Whether this is the earlier allocator with these bytes at this address, and no other change.

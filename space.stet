@@ -113,6 +113,7 @@ pub fn Space.set_size(edit self, address: Address, size: Size) fails Misuse {
     @block_at(address) is some(after)
       and after.contents.size == size
       and keeps(before, after)
+      and every at in before.contents.size..size { after.contents[at] == 0 }
       and @total() == (old self).total() - before.contents.size + size
   }
 
