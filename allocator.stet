@@ -3,7 +3,7 @@ import random
 import ./plan { Choice, Plan, Quirk }
 import ./space {
   Address, Alignment, Block, Direction, Misuse, Offset, Space, is_inside, keeps, max_size,
-  offset_limit, out_of_addresses,
+  offset_limit, offset_sets_alignment, out_of_addresses,
 }
 
 // A normal block starts on a cache line, which suits any habit that real allocators have taught.
@@ -95,6 +95,7 @@ pub fn Allocator.allocate(edit self, size: Int, alignment: Int = 8) -> Address
   }
 
   claim if succeeds { @is_filled_as_chosen(result, from: 0) }
+  claim if succeeds { @is_placed_as_chosen(old self, result, alignment) }
 
   block = @new_block(size, alignment)
   @calls.push(:allocate(size, alignment))
@@ -117,6 +118,8 @@ pub fn Allocator.allocate_zeroed(edit self, size: Int, alignment: Int = 8) -> Ad
   claim if succeeds {
     @block_at(result) is some(added) and added.contents.all(byte => byte == 0)
   }
+
+  claim if succeeds { @is_placed_as_chosen(old self, result, alignment) }
 
   block = @new_block(size, alignment)
   @calls.push(:allocate_zeroed(size, alignment))
@@ -141,7 +144,9 @@ pub fn Allocator.resize(edit self, address: Address, size: Int) -> Address
   }
 
   claim if succeeds and result != address {
-    (old self).block_at(result) is none and @block_at(address) is none
+    (old self).block_at(result) is none
+      and @block_at(address) is none
+      and @vacated.last() == address
   }
 
   claim if succeeds {
@@ -152,6 +157,11 @@ pub fn Allocator.resize(edit self, address: Address, size: Int) -> Address
 
   claim if succeeds and (old self).block_at(address) is some(before) {
     @is_filled_as_chosen(result, from: before.contents.size)
+      and if @chose(if size > before.contents.size { :move_on_growth } else { :move_on_shrink }) {
+        result != address and @is_placed_as_chosen(old self, result, before.alignment)
+      } else {
+        result == address
+      }
   }
 
   old_size = @space.size_of(address)
@@ -175,6 +185,7 @@ pub fn Allocator.free(edit self, address: Address) fails Misuse {
   }
 
   claim @space.agrees_except_at(old @space, address)
+  claim if succeeds { @vacated.last() == address }
 
   block = @space.remove(address, :freed(@calls.size + 1))
   @calls.push(:free(block.contents.size))
@@ -255,8 +266,10 @@ fn Allocator.move(edit self, address: Address) -> Address fails Misuse {
   proved require @block_at(address) is not none
   claim succeeds and result > 0 and @block_at(result) == (old self).block_at(address)
   claim succeeds and @block_at(result) is some(block) and result % block.alignment == 0
+  claim succeeds and (old self).block_at(result) is none and @block_at(address) is none
   claim succeeds
-    and (result == address or ((old self).block_at(result) is none and @block_at(address) is none))
+    and @block_at(result) is some(block)
+    and @is_placed_as_chosen(old self, result, block.alignment)
   claim succeeds and every other: Address {
     other == address or other == result or @block_at(other) == (old self).block_at(other)
   }
@@ -272,6 +285,8 @@ fn Allocator.move(edit self, address: Address) -> Address fails Misuse {
 // Finds an address for a block.
 fn Allocator.place(edit self, take block: Block) -> Address {
   proved require @has_room(block.contents.size, 0)
+  claim result % (old block).alignment == 0
+  claim @is_placed_as_chosen(old self, result, (old block).alignment)
 
   if @vacated.last() is some(address)
       and address % block.alignment == 0
@@ -285,12 +300,16 @@ fn Allocator.place(edit self, take block: Block) -> Address {
   direction: Direction = if @chooses(:falling_address) { :down } else { :up }
   offset = @offset(block.alignment)
   @bytes_in_use += block.contents.size
-  @space.add(direction, offset, block)
+  spec alignment = block.alignment
+  address = @space.add(direction, offset, block)
+  proof offset_sets_alignment(address, offset, alignment)
+  address
 }
 
 // Offsets differ from call to call, since a caller may hash the low bits of its addresses.
 fn Allocator.offset(self, alignment: Alignment) -> Offset {
   claim result % alignment == 0
+  claim if @chose(:minimal_alignment) { result % (2 * alignment) != 0 } else { result % 64 == 0 }
 
   if @chooses(:minimal_alignment) {
     var rng = @plan.details(@choice(:minimal_alignment))
@@ -368,6 +387,21 @@ spec fn Allocator.is_filled_as_chosen(self, address: Address, from: Size) -> Boo
   @block_at(address) is some(block) and every at in from..block.contents.size {
     (block.contents[at] != 0) == @chose(:dirty_contents)
   }
+}
+
+// Whether the latest call put a block where its choices say.
+spec fn Allocator.is_placed_as_chosen(
+  self,
+  earlier: Allocator,
+  address: Address,
+  alignment: Int,
+) -> Bool {
+  if @chose(:immediate_reuse) and earlier.vacated.last() is some(last) and last % alignment == 0 {
+    return address == last
+  }
+
+  earlier.space.is_beyond(address, if @chose(:falling_address) { :down } else { :up })
+    and if @chose(:minimal_alignment) { address % (2 * alignment) != 0 } else { address % 64 == 0 }
 }
 
 // Whether this is the earlier allocator with these bytes at this address, and no other change.

@@ -64,6 +64,7 @@ pub fn Space.new() -> Space { Space {} }
 // Puts a block in a slot that has never been used, above or below all the others.
 pub fn Space.add(edit self, direction: Direction, offset: Offset, take block: Block) -> Address {
   claim result > 0 and result % slot_size == offset
+  claim (old self).is_beyond(result, direction)
   claim not (old self).has_used(result) and @block_at(result) == old block
   claim @agrees_except_at(old self, result)
   claim @total() == (old self).total() + (old block).contents.size
@@ -183,6 +184,15 @@ pub spec fn Space.has_used(self, address: Address) -> Bool {
   @slots.get(index_of(address)) is some(slot) and slot.address == address
 }
 
+// Whether an address is above, or below, every one that a block has ever had.
+pub spec fn Space.is_beyond(self, address: Address, direction: Direction) -> Bool {
+  every used: Address {
+    if @has_used(used) {
+      if direction == :up { address > used } else { address < used }
+    }
+  }
+}
+
 pub spec fn Space.is_vacant(self, address: Address) -> Bool {
   @has_used(address) and @block_at(address) is none
 }
@@ -224,4 +234,11 @@ pub proof fn blocks_are_apart(space: Space, low: Address, high: Address) {
   claim if low < high and space.block_at(low) is some(block) and space.block_at(high) is not none {
     low + block.contents.size < high
   }
+}
+
+// A slot starts at a multiple of every alignment, so an address is aligned just as its offset is.
+pub proof fn offset_sets_alignment(address: Address, offset: Offset, alignment: Alignment) {
+  require address > 0, address % slot_size == offset
+  claim address % alignment == offset % alignment
+  claim address % (2 * alignment) == offset % (2 * alignment)
 }
