@@ -61,11 +61,19 @@ pub type Allocator {
 // Returns an allocator whose awkward choices come from a seed. With seed 0, it's awkward at every
 // chance, and each other seed has its own mix.
 pub fn Allocator.new(seed: Int = 0, capacity: Capacity = default_capacity) -> Allocator {
+  claim result.is_unused(capacity)
+  claim if seed == 0 {
+    every choice: Choice { result.plan.is_awkward(choice) }
+  }
+
   Allocator.following(Plan(seed, Int.max_value(), []), capacity)
 }
 
 // Returns an allocator that honors every habit.
 pub fn Allocator.normal(capacity: Capacity = default_capacity) -> Allocator {
+  claim result.is_unused(capacity)
+  claim every choice: Choice { not result.plan.is_awkward(choice) }
+
   Allocator.with_choices(0, [], capacity)
 }
 
@@ -76,6 +84,9 @@ pub fn Allocator.with_choices(
   choices: [Choice],
   capacity: Capacity = default_capacity,
 ) -> Allocator {
+  claim result.is_unused(capacity)
+  claim every choice: Choice { result.plan.is_awkward(choice) == choices.has(choice) }
+
   Allocator.following(Plan(seed, 0, choices.map(choice => choice.position())), capacity)
 }
 
@@ -90,6 +101,7 @@ pub fn Allocator.allocate(edit self, size: Int, alignment: Int = 8) -> Address
   claim fails == not (old self).can_allocate(size, alignment)
   claim if succeeds {
     @has_added(old self, result, size, alignment)
+      and @has_listed(old self, :allocate(size, alignment))
   } else {
     identical(self, old self)
   }
@@ -111,6 +123,7 @@ pub fn Allocator.allocate_zeroed(edit self, size: Int, alignment: Int = 8) -> Ad
   claim fails == not (old self).can_allocate(size, alignment)
   claim if succeeds {
     @has_added(old self, result, size, alignment)
+      and @has_listed(old self, :allocate_zeroed(size, alignment))
   } else {
     identical(self, old self)
   }
@@ -140,6 +153,7 @@ pub fn Allocator.resize(edit self, address: Address, size: Int) -> Address
       and after.contents.size == size
       and keeps(before, after)
       and @bytes_in_use == old @bytes_in_use - before.contents.size + size
+      and @has_listed(old self, :resize(before.contents.size, size))
       and (result == address or (result > 0 and result % before.alignment == 0))
   }
 
@@ -180,6 +194,7 @@ pub fn Allocator.free(edit self, address: Address) fails Misuse {
     succeeds
       and @block_at(address) is none
       and @bytes_in_use == old @bytes_in_use - freed.contents.size
+      and @has_listed(old self, :free(freed.contents.size))
   } else {
     fails and identical(self, old self)
   }
@@ -375,6 +390,19 @@ spec fn Allocator.has_added(
     and block.alignment == alignment
     and @space.agrees_except_at(earlier.space, address)
     and @bytes_in_use == earlier.bytes_in_use + size
+}
+
+spec fn Allocator.is_unused(self, capacity: Capacity) -> Bool {
+  @capacity == capacity
+    and @calls.is_empty()
+    and every address: Address { not @space.has_used(address) }
+}
+
+// Whether this has the earlier allocator's choices and capacity, and has numbered one more call.
+spec fn Allocator.has_listed(self, earlier: Allocator, call: Call) -> Bool {
+  @calls == earlier.calls + [call]
+    and identical(@plan, earlier.plan)
+    and @capacity == earlier.capacity
 }
 
 // Whether a quirk was to be awkward at the latest call.
