@@ -12,45 +12,78 @@ const last_position = 1 << 48
 // `fails_with(end, kept)` runs the test with the seed's choices before `end` and those in `kept`.
 // Finding k choices among n takes about k * log2(n) runs.
 pub fn isolate<E>(fails_with: fn(Int, [Int]) -> Bool fails E) -> List<Int>? fails E {
+  claim if succeeds and result is some(kept) { was_seen_to_fail(0, kept) and needs_each(kept) }
+  claim if succeeds and result is none {
+    attempt(last_position) called and attempt never returned true
+  }
+
   var end = 16
-  while not fails_with(end, []) {
+  while not attempt(end, [], fails_with) {
+    invariant end.is_power_of_two() and end <= last_position and attempt never returned true
+
     if end >= last_position { return none }
     end *= 2
   }
 
-  // The test fails with (end, kept) throughout. Each pass finds the last choice that it needs.
+  // Each pass finds the last choice that the test needs.
   var kept = List<Int>()
-  while end > 0 and not fails_with(0, kept) {
+  while end > 0 and not attempt(0, kept, fails_with) {
+    invariant end >= 0 and was_seen_to_fail(end, kept)
+
     var passing_end = 0
     while end - passing_end > 1 {
+      invariant 0 <= passing_end < end and was_seen_to_fail(end, kept)
+
       middle = passing_end + (end - passing_end) / 2
-      if fails_with(middle, kept) { end = middle } else { passing_end = middle }
+      if attempt(middle, kept, fails_with) { end = middle } else { passing_end = middle }
     }
 
     end -= 1
     kept.insert(0, end)
   }
 
-  drop_unneeded(kept, fewer => fails_with(0, fewer))
+  drop_unneeded(kept, fails_with)
 }
 
 // One choice can hide or reveal the effect of another, so dropping one may free any of the rest.
 // This goes on until none can be dropped.
-fn drop_unneeded<E>(take kept: List<Int>, fails_with: fn([Int]) -> Bool fails E) -> List<Int>
+fn drop_unneeded<E>(take kept: List<Int>, fails_with: fn(Int, [Int]) -> Bool fails E) -> List<Int>
     fails E {
+  claim if succeeds {
+    needs_each(result) and (result == old kept or was_seen_to_fail(0, result))
+  }
+
   loop {
     size_before = kept.size
     for index in reverse 0..size_before {
       fewer = without(kept, index)
-      if fails_with(fewer) { kept = fewer }
+      if attempt(0, fewer, fails_with) { kept = fewer }
     }
 
     if kept.size == size_before { return kept }
   }
 }
 
+// Every run goes through this, since a claim can't name the calls of a parameter.
+fn attempt<E>(end: Int, kept: [Int], fails_with: fn(Int, [Int]) -> Bool fails E) -> Bool fails E {
+  fails_with(end, kept)
+}
+
 pub fn without(positions: [Int], index: Size) -> List<Int> {
   require index < positions.size
 
   positions[..index] + positions[index + 1..]
+}
+
+// Whether a run failed with just these choices, whichever of them it listed.
+spec fn was_seen_to_fail(end: Int, kept: [Int]) -> Bool {
+  any attempt(run_end, run_kept) returned true {
+    every position: Size {
+      (position < run_end or run_kept.has(position)) == (position < end or kept.has(position))
+    }
+  }
+}
+
+spec fn needs_each(kept: [Int]) -> Bool {
+  every index in 0..kept.size { attempt(0, kept.without(index)) returned false }
 }
