@@ -84,8 +84,7 @@ pub fn Allocator.with_choices(
   choices: [Choice],
   capacity: Capacity = default_capacity,
 ) -> Allocator {
-  claim result.is_unused(capacity)
-  claim every choice: Choice { result.plan.is_awkward(choice) == choices.has(choice) }
+  claim result.is_new_with(seed, choices, capacity)
 
   Allocator.following(Plan(seed, 0, choices.map(choice => choice.position())), capacity)
 }
@@ -396,6 +395,18 @@ spec fn Allocator.is_unused(self, capacity: Capacity) -> Bool {
   @capacity == capacity
     and @calls.is_empty()
     and every address: Address { not @space.has_used(address) }
+}
+
+// Whether this is unused, and will be awkward at just these choices, with this seed's details.
+internal spec fn Allocator.is_new_with(
+  self,
+  seed: Int,
+  choices: [Choice],
+  capacity: Capacity,
+) -> Bool {
+  @is_unused(capacity)
+    and @plan.seed == seed
+    and every choice: Choice { @plan.is_awkward(choice) == choices.has(choice) }
 }
 
 // Whether this has the earlier allocator's choices and capacity, and has numbered one more call.

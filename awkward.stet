@@ -59,14 +59,43 @@ pub fn check<E: Shown>(
   subject: concurrent fn(edit Allocator) fails E,
   options: Options = Options {},
 ) -> Verdict fails Canceled uses tasks {
-  if run(subject, Plan(0, 0, []), options) is :failed(failure) { return :fails_anyway(failure) }
+  claim before run(_, heap, limits) {
+    heap.capacity == options.capacity and limits == options.limits
+  }
+
+  claim if succeeds and result is :exposed(finding) {
+    finding.capacity == options.capacity
+      and options.seeds.has(finding.seed)
+      and is_confirmed(finding)
+  }
+
+  claim if succeeds {
+    match result {
+      :fails_anyway(failure) => failed_on(Allocator.normal(options.capacity), failure)
+      else => passed_on(Allocator.normal(options.capacity))
+    }
+  }
+
+  claim if succeeds and result is :passed {
+    every seed in options.seeds { passed_on(Allocator(seed, options.capacity)) }
+  }
+
+  // Code that never fails is never accused.
+  claim if succeeds { (result is :passed) == run never returned :failed(_) }
+
+  (capacity, limits) = (options.capacity, options.limits)
+  if run(subject, Allocator.normal(capacity), limits) is :failed(failure) {
+    return :fails_anyway(failure)
+  }
 
   for seed in options.seeds {
-    :failed(failure) = run(subject, Plan(seed, Int.max_value(), []), options) else continue
-    positions = search.isolate(
-      (end, kept) => run(subject, Plan(seed, end, kept), options) is :failed(_)
-    ) else return :unrepeatable(failure)
-    finding = confirm(subject, seed, positions, options) else return :unrepeatable(failure)
+    :failed(failure) = run(subject, Allocator(seed, capacity), limits) else continue
+    positions = search.isolate((end, kept) => {
+      run(subject, Allocator.following(Plan(seed, end, kept), capacity), limits) is :failed(_)
+    }) else return :unrepeatable(failure)
+
+    choices = positions.map(position => Choice.at(position))
+    finding = confirm(subject, seed, choices, options) else return :unrepeatable(failure)
     return :exposed(finding)
   }
 
@@ -75,15 +104,16 @@ pub fn check<E: Shown>(
 
 type Run = passed(List<Call>) | failed(Text)
 
+// Runs the test on a copy of a heap.
 fn run<E: Shown>(
   subject: concurrent fn(edit Allocator) fails E,
-  plan: Plan,
-  options: Options,
+  heap: Allocator,
+  limits: tasks.Limits,
 ) -> Run {
-  outcome = tasks.isolated(limits: options.limits, () => {
-    var heap = Allocator.following(plan, options.capacity)
-    subject(edit heap) catch failure { return Run.failed("{failure}") }
-    Run.passed(heap.calls)
+  outcome = tasks.isolated(limits, () => {
+    var own_heap = copy heap
+    subject(edit own_heap) catch failure { return Run.failed("{failure}") }
+    Run.passed(own_heap.calls)
   }) catch tasks.StopReport(stop) {
     match stop.reason {
       :panic | :memory | :cpu => Run.failed("{stop}")
@@ -100,12 +130,19 @@ fn run<E: Shown>(
 // which fails on every nth run can't fall in step with them.
 fn run_repeatedly<E: Shown>(
   subject: concurrent fn(edit Allocator) fails E,
-  plan: Plan,
-  options: Options,
+  heap: Allocator,
+  limits: tasks.Limits,
 ) -> Run? {
-  first = run(subject, plan, options)
+  claim before run(_, given, _) { identical(given, heap) }
+  claim if succeeds {
+    (result is none) == (run returned :passed(_) and run returned :failed(_))
+  }
+
+  claim if succeeds and result is some(outcome) { run.calls.size == 5 and run returned outcome }
+
+  first = run(subject, heap, limits)
   for _ in 1..confirmations {
-    if (run(subject, plan, options) is :failed(_)) != (first is :failed(_)) { return none }
+    if (run(subject, heap, limits) is :failed(_)) != (first is :failed(_)) { return none }
   }
 
   first
@@ -115,21 +152,63 @@ fn run_repeatedly<E: Shown>(
 fn confirm<E: Shown>(
   subject: concurrent fn(edit Allocator) fails E,
   seed: Int,
-  positions: [Int],
+  choices: [Choice],
   options: Options,
 ) -> Finding? {
-  if positions.is_empty() { return none }
-  :failed(failure) = try run_repeatedly(subject, Plan(seed, 0, positions), options) else return none
+  claim if succeeds and result is some(finding) {
+    finding.seed == seed and finding.capacity == options.capacity and is_confirmed(finding)
+  }
+
+  if choices.is_empty() { return none }
+  with_all = Allocator.with_choices(seed, choices, options.capacity)
+  :failed(failure) = try run_repeatedly(subject, with_all, options.limits) else return none
 
   var culprits = List<Culprit>()
-  for index, position in positions {
-    others = search.without(positions, index)
-    :passed(calls) = try run_repeatedly(subject, Plan(seed, 0, others), options) else return none
+  for index, choice in choices {
+    invariant culprits.map(culprit => culprit.choice) == choices[..index]
+    invariant every done in 0..index {
+      kept_passing_with(seed, choices.without(done), options.capacity)
+    }
+
+    with_others = Allocator.with_choices(seed, search.without(choices, index), options.capacity)
+    :passed(calls) = try run_repeatedly(subject, with_others, options.limits) else return none
 
     // This run was the same as the failing one up to the choice, so it made the same call there.
-    choice = Choice.at(position)
     culprits.push(Culprit { choice, call: calls.get(choice.call - 1) })
   }
 
   Finding { seed, capacity: options.capacity, culprits, failure }
+}
+
+// The definitions below are only for claims.
+
+spec fn passed_on(heap: Allocator) -> Bool {
+  any run(_, given, _) returned :passed(_) { identical(given, heap) }
+}
+
+spec fn failed_on(heap: Allocator, failure: Text) -> Bool {
+  any run(_, given, _) returned :failed(text) { identical(given, heap) and text == failure }
+}
+
+// Whether the test kept failing on a finding's replay, and kept passing without each of its
+// choices.
+spec fn is_confirmed(finding: Finding) -> Bool {
+  choices = finding.choices()
+  not choices.is_empty()
+    and kept_failing_on(finding.replay(), finding.failure)
+    and every index in 0..choices.size {
+      kept_passing_with(finding.seed, choices.without(index), finding.capacity)
+    }
+}
+
+spec fn kept_failing_on(heap: Allocator, failure: Text) -> Bool {
+  any run_repeatedly(_, given, _) returned some(:failed(text)) {
+    identical(given, heap) and text == failure
+  }
+}
+
+spec fn kept_passing_with(seed: Int, choices: [Choice], capacity: Capacity) -> Bool {
+  any run_repeatedly(_, given, _) returned some(:passed(_)) {
+    given.is_new_with(seed, choices, capacity)
+  }
 }

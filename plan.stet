@@ -27,7 +27,12 @@ pub fn Choice.at(position: Int) -> Choice {
 
 // A choice is awkward if it's listed, or if it comes before `drawn_before` and the seed draws it.
 // `chances` has each quirk's chance of being drawn, in quarters.
-pub type Plan { seed: Int, chances: [Int; quirk_count], drawn_before: Int, listed: Set<Int> }
+pub type Plan {
+  pub readonly seed: Int,
+  chances: [Int; quirk_count],
+  drawn_before: Int,
+  listed: Set<Int>,
+}
 
 pub fn Plan.new(seed: Int, drawn_before: Int, listed: [Int]) -> Plan {
   // Seed 0 draws everything. The others each have a mix of their own, since one quirk can hide

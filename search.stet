@@ -69,10 +69,10 @@ fn attempt<E>(end: Int, kept: [Int], fails_with: fn(Int, [Int]) -> Bool fails E)
   fails_with(end, kept)
 }
 
-pub fn without(positions: [Int], index: Size) -> List<Int> {
-  require index < positions.size
+pub fn without<T: Copy>(items: [T], index: Size) -> List<T> {
+  require index < items.size
 
-  positions[..index] + positions[index + 1..]
+  items[..index] + items[index + 1..]
 }
 
 // Whether a run failed with just these choices, whichever of them it listed.

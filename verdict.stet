@@ -21,7 +21,11 @@ pub data Culprit { choice: Choice, call: Call? }
 pub fn Finding.choices(self) -> List<Choice> { @culprits.map(culprit => culprit.choice) }
 
 // Returns a new allocator on which the test fails again in the same way.
-pub fn Finding.replay(self) -> Allocator { Allocator.with_choices(@seed, @choices(), @capacity) }
+pub fn Finding.replay(self) -> Allocator {
+  claim result.is_new_with(@seed, @culprits.map(culprit => culprit.choice), @capacity)
+
+  Allocator.with_choices(@seed, @choices(), @capacity)
+}
 
 Verdict is Shown {
   fn text(self) -> Text {
