@@ -1,5 +1,5 @@
 // Tries what only a built program shows: real limits on time and memory, and real sizes.
-import awkward { Allocator, Options, OutOfMemory, Verdict, check, ensure }
+import awkward { Allocator, Canceled, Options, OutOfMemory, Verdict, check, ensure }
 import tasks
 
 fn ensure_blames(verdict: Verdict, call: Int, quirk: awkward.Quirk) {
@@ -52,6 +52,14 @@ fn fills_the_largest_block(edit heap: Allocator) {
   ensure(moved != block and heap.load(moved + size - 8) == 7, "the largest block lost its end")
 }
 
+fn gives_no_verdict_after_a_cancel() {
+  options = Options { seeds: [0], limits: tasks.Limits { stop_after_cancel: 50ms } }
+  _ = tasks.within(50ms, () => {
+    verdict = check(spins, options) catch Canceled(_) { return }
+    panic("a check that was canceled said that the test {verdict}")
+  })
+}
+
 fn main() {
   ensure_blames(
     check(spins, Options { limits: tasks.Limits { cpu: :total(200ms) } }),
@@ -62,6 +70,8 @@ fn main() {
   ensure_blames(check(hoards, small_memory), 1, :dirty_contents)
   ensure_blames(check(trusts_a_size), 1, :dirty_contents)
   ensure_blames(check(forgets_one_of_many), 76_544, :dirty_contents)
+
+  gives_no_verdict_after_a_cancel()
 
   verdict = check(fills_the_default_capacity, Options { seeds: [0] })
   ensure(verdict == :passed, "with 1 GiB in use, the test {verdict}")

@@ -250,7 +250,8 @@ test "a check that's canceled gives no verdict" {
   })
 }
 
-test "a run that ignores a cancel, and has to be stopped, isn't counted as a failure" {
+// Here the run ends in a panic. test/real_limits.stet has one that's stopped for the cancel itself.
+test "a run that goes on waiting after a cancel isn't counted as a failure" {
   options = Options { limits: tasks.Limits { stop_after_cancel: 10ms } }
   _ = tasks.within(10ms, () => {
     expect check((edit _heap) => loop { _ = tasks.sleep(1s) }, options) fails Canceled {}
