@@ -116,6 +116,12 @@ test "minimal alignment gives what was asked, and no more" (seed: Int) {
   }
 }
 
+test "unless they're given, the seed is 0 and the alignment is 8" {
+  var heap = Allocator(), explicit = Allocator(0)
+  expect heap.allocate(1) == explicit.allocate(1, alignment: 8)
+  expect heap.allocate_zeroed(1) == explicit.allocate_zeroed(1, alignment: 8)
+}
+
 test "a falling address is below the earlier ones, and the next one rises again" {
   var heap = awkward_at(2, :falling_address)
   blocks = List.filled_by(3, _ => heap.allocate(8))
@@ -150,6 +156,13 @@ test "immediate reuse hands out the latest address to be given up, whatever its 
   moved = heap.resize(second, 4)
   expect moved == first
   expect heap.allocate(1000) == second
+}
+
+test "addresses come back in the opposite order to the one they were given up in" {
+  var heap = Allocator(0)
+  blocks = List.filled_by(4, _ => heap.allocate(8))
+  for block in blocks { heap.free(block) }
+  expect List.filled_by(4, _ => heap.allocate(8)) == blocks.reversed()
 }
 
 test "a reused address is clean unless its contents are dirty too" {

@@ -16,6 +16,15 @@ test "among the first 16 seeds, a quirk is drawn always, never and sometimes" {
   expect counts.has(200) and counts.has(0) and counts.any(count => 0 < count < 200)
 }
 
+test "a seed goes on drawing choices, however long the run is" {
+  (quirk, first) = (each(Quirk.all), each(10_000, 1 << 32))
+  for seed in 0..16 {
+    plan = Plan(seed, Int.max_value(), [])
+    late = List.filled_by(200, i => plan.is_awkward(Choice { call: first + i, quirk }))
+    expect late.has(true) == not awkward_calls(plan, quirk).is_empty()
+  }
+}
+
 test "past the drawn choices, only the listed ones are awkward" {
   third = Choice { call: 3, quirk: :dirty_contents }
   ninth = Choice { call: 9, quirk: :dirty_contents }

@@ -172,6 +172,16 @@ test "by default, a check tries seeds 0 to 15 on a heap of 1 GiB" {
   expect check((edit heap) => ensure(heap.capacity == 1 << 30, "another capacity")) == :passed
 }
 
+test "a check can't be given no seeds, since it would pass any habit" {
+  sim.allow_panics(1)
+  seeds = List<Int>.filled(each(0, 1), 0)
+  is_accepted = tasks.isolated(() => Options { seeds }.seeds == seeds) catch tasks.StopReport(_) {
+    false
+  }
+
+  expect is_accepted == not seeds.is_empty()
+}
+
 test "a finding keeps the first seed that fails, and the capacity, for its replay" {
   finding = found(check(trusts_zeros, Options { seeds: [7, 0], capacity: 64 }))
   expect finding.seed == 7 and finding.capacity == 64
@@ -241,6 +251,16 @@ test "going over a memory limit on the normal heap isn't blamed on a choice" {
 
 test "a memory limit is for each run, and not for the whole check" {
   expect check((edit heap) => { _ = heap.allocate(1 << 18) }, small_memory) == :passed
+}
+
+test "a block that's freed or shrunk stops counting toward a memory limit" {
+  is_freed = each(false, true)
+  expect check((edit heap) => {
+    for _ in 0..32 {
+      block = heap.allocate_zeroed(1 << 18)
+      if is_freed { heap.free(block) } else { _ = heap.resize(block, 8) }
+    }
+  }, small_memory) == :passed
 }
 
 test "a check that's canceled gives no verdict" {
