@@ -298,7 +298,7 @@ fn Allocator.move(edit self, address: Address) -> Address fails Misuse {
 
 // Finds an address for a block.
 fn Allocator.place(edit self, take block: Block) -> Address {
-  proved require @has_room(block.contents.size, 0)
+  require block.contents.size <= @capacity - @bytes_in_use
   claim result % (old block).alignment == 0
   claim @is_placed_as_chosen(old self, result, (old block).alignment)
 

@@ -82,12 +82,15 @@ pub fn out_of_addresses() -> never { panic("all 2^29 slots of the address space 
 
 // Puts a block at an address that another has left.
 pub fn Space.reuse(edit self, address: Address, take block: Block) {
-  proved require @is_vacant(address)
-  claim address > 0 and @block_at(address) == old block
+  claim address > 0
+  claim (old self).is_vacant(address) and @block_at(address) == old block
   claim @agrees_except_at(old self, address)
   claim @total() == (old self).total() + (old block).contents.size
 
-  @slots[index_of(address)] = Slot { address, block }
+  // As a `proved require`, this would have to be proved again in every program that imports it.
+  edit slot = @slots[index_of(address)]
+  if slot.address != address or slot.ending is none { panic("the address isn't vacant") }
+  slot = Slot { address, block }
 }
 
 // Takes out the block that starts at this address.
