@@ -270,6 +270,7 @@ fn Allocator.resize_in_place(edit self, address: Address, old_size: Size, size: 
     and after.contents.size == size
     and keeps(before, after)
   claim @is_filled_as_chosen(address, from: old_size)
+  claim @bytes_in_use == old @bytes_in_use - old_size + size
 
   @space.set_size(address, size)
   @bytes_in_use += size - old_size
@@ -287,6 +288,8 @@ fn Allocator.move(edit self, address: Address) -> Address fails Misuse {
   claim succeeds and every other: Address {
     other == address or other == result or @block_at(other) == (old self).block_at(other)
   }
+
+  claim @bytes_in_use == old @bytes_in_use
 
   // The old address is offered for reuse only afterward, or the block wouldn't move.
   block = @space.remove(address, :moved(@calls.size))
