@@ -159,7 +159,7 @@ pub fn Allocator.resize(edit self, address: Address, size: Int) -> Address
   claim if succeeds and result != address {
     (old self).block_at(result) is none
       and @block_at(address) is none
-      and @vacated.last() == address
+      and @vacated == (old self).vacated_apart_from(result) + [address]
   }
 
   claim if succeeds {
@@ -168,12 +168,13 @@ pub fn Allocator.resize(edit self, address: Address, size: Int) -> Address
     }
   }
 
+  claim @space.remembers(old @space)
   claim if succeeds and (old self).block_at(address) is some(before) {
     @is_filled_as_chosen(result, from: before.contents.size)
       and if @chose(if size > before.contents.size { :move_on_growth } else { :move_on_shrink }) {
         result != address and @is_placed_as_chosen(old self, result, before.alignment)
       } else {
-        result == address
+        result == address and @vacated == old @vacated
       }
   }
 
@@ -199,7 +200,7 @@ pub fn Allocator.free(edit self, address: Address) fails Misuse {
   }
 
   claim @space.agrees_except_at(old @space, address)
-  claim if succeeds { @vacated.last() == address }
+  claim if succeeds { @vacated == old @vacated + [address] }
 
   block = @space.remove(address, :freed(@calls.size + 1))
   @calls.push(:free(block.contents.size))
@@ -289,7 +290,8 @@ fn Allocator.move(edit self, address: Address) -> Address fails Misuse {
     other == address or other == result or @block_at(other) == (old self).block_at(other)
   }
 
-  claim @bytes_in_use == old @bytes_in_use
+  claim @bytes_in_use == old @bytes_in_use and @space.remembers(old @space)
+  claim succeeds and @vacated == (old self).vacated_apart_from(result) + [address]
 
   // The old address is offered for reuse only afterward, or the block wouldn't move.
   block = @space.remove(address, :moved(@calls.size))
@@ -304,6 +306,7 @@ fn Allocator.place(edit self, take block: Block) -> Address {
   require block.contents.size <= @capacity - @bytes_in_use
   claim result % (old block).alignment == 0
   claim @is_placed_as_chosen(old self, result, (old block).alignment)
+  claim @vacated == (old self).vacated_apart_from(result)
 
   if @vacated.last() is some(address)
       and address % block.alignment == 0
@@ -392,6 +395,12 @@ spec fn Allocator.has_added(
     and block.alignment == alignment
     and @space.agrees_except_at(earlier.space, address)
     and @bytes_in_use == earlier.bytes_in_use + size
+    and @vacated == earlier.vacated_apart_from(address)
+}
+
+// The addresses that are still on offer for reuse once a block has been put at this one.
+spec fn Allocator.vacated_apart_from(self, taken: Address) -> [Address] {
+  if @vacated.last() == taken { @vacated[..@vacated.size - 1] } else { @vacated }
 }
 
 spec fn Allocator.is_unused(self, capacity: Capacity) -> Bool {
@@ -448,16 +457,18 @@ spec fn Allocator.is_placed_as_chosen(
 
 // Whether this is the earlier allocator with these bytes at this address, and no other change.
 spec fn Allocator.has_written(self, earlier: Allocator, address: Address, bytes: [u8]) -> Bool {
-  identical(self, Allocator { ..earlier, space: @space }) and every start: Address {
-    at = address - start
-    if earlier.block_at(start) is some(before) and is_inside(at, bytes.size, before) {
-      @block_at(start) is some(after)
-        and after.alignment == before.alignment
-        and after.contents == before.contents[..at] + bytes + before.contents[at + bytes.size..]
-    } else {
-      @block_at(start) == earlier.block_at(start)
+  identical(self, Allocator { ..earlier, space: @space })
+    and @space.remembers(earlier.space)
+    and every start: Address {
+      at = address - start
+      if earlier.block_at(start) is some(before) and is_inside(at, bytes.size, before) {
+        @block_at(start) is some(after)
+          and after.alignment == before.alignment
+          and after.contents == before.contents[..at] + bytes + before.contents[at + bytes.size..]
+      } else {
+        @block_at(start) == earlier.block_at(start)
+      }
     }
-  }
 }
 
 // A number's eight bytes in two's complement, with the lowest first.

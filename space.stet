@@ -63,6 +63,8 @@ pub fn Space.new() -> Space { Space {} }
 
 // Puts a block in a slot that has never been used, above or below all the others.
 pub fn Space.add(edit self, direction: Direction, offset: Offset, take block: Block) -> Address {
+  claim before out_of_addresses() { (old @slots).size == (1 << 29) - 1 }
+  claim @slots.size == (old @slots).size + 1
   claim result > 0 and result % slot_size == offset
   claim (old self).is_beyond(result, direction)
   claim not (old self).has_used(result) and @block_at(result) == old block
@@ -193,6 +195,13 @@ pub spec fn Space.is_beyond(self, address: Address, direction: Direction) -> Boo
     if @has_used(used) {
       if direction == :up { address > used } else { address < used }
     }
+  }
+}
+
+// Whether this still counts all of an earlier space's addresses as used.
+pub spec fn Space.remembers(self, earlier: Space) -> Bool {
+  every address: Address {
+    if earlier.has_used(address) { @has_used(address) }
   }
 }
 
