@@ -72,17 +72,30 @@ Seed 0 makes every choice awkward, and each other seed has its own mix. The same
 A call takes about 50 ns. Finding one choice among three million calls takes about 6 seconds (bench/main.stet).
 
 ## What's proved and what's tested
-These are **proved** for every seed and set of choices, of calls that don't panic:
+These are **proved** of the allocator, for every seed, size and set of choices:
 - A new block has the size and alignment that were asked for, is zero if that was asked for, and overlaps no other.
 - A resize keeps the bytes that fit, and a move keeps the alignment.
-- Allocating, resizing and freeing leave all other blocks alone. They change nothing if they fail, and fail only for a bad argument or a lack of capacity.
-- Any part of a live block can be read by `bytes` or changed by `write`, which changes no other byte.
+- Allocating, resizing and freeing leave all other blocks alone. They change nothing if they fail, and fail only for a bad argument or a lack of capacity. `bytes_in_use` is the live blocks' total, and never more than the capacity.
+- `bytes`, `write`, `load` and `store` succeed exactly when their range is inside a live block. `bytes` and `load` read that block's bytes. `write` and `store` change just the bytes in their range, or nothing if they fail. A stored number loads back the same, and its lowest byte comes first.
+- Each call is awkward or normal just as its choices and the table of quirks say, except that reuse overrides the other two quirks of an address. `Allocator(0)` makes every choice awkward, `normal` none, and `with_choices` just those that it's given.
+- Allocating, resizing, freeing, `write`, `load` and `store` never panic, unless the heap runs out of new addresses, of which it has about 2^29. This supposes that the machine has the memory.
 
-**Checked on every call:** `check` returns a finding only after the test has failed five times with those choices, and passed five times without each one. A test that fails at random can still get one, about once in 1,000 checks at worst.
+These are **proved** of `check`, about the runs that it makes:
+- It returns `:passed` exactly when no run failed, and only after a run on the normal heap and one with each seed.
+- It returns `:fails_anyway` only if a run on the normal heap failed, and any other verdict only if one passed.
+- The search ends on choices with which a run failed, and without each of which a run passed. It gives up only if it never saw the test fail.
+
+**Checked on every call, and proved to be checked:** `check` returns a finding only after the test has failed five times on `finding.replay()`, and passed five times with each one of its choices returned to normal. A test that fails at random can still get one, about once in 1,000 checks at worst.
+
+The proofs about `check` stop at the test. They take each run's result as given, don't say that a check ends, and suppose that the test doesn't itself call `check`. They're made for this package's own uses of it, which differ from yours in the test and its type of failure.
+
+The compiler checks that the allocator uses no clock, randomness or other input, so the same seed and calls give the same addresses and contents.
 
 **Only tested:**
-- that each quirk, and its normal form, does what the table says, and that a seed repeats
-- that the search always reaches such a finding, which is tried on every possible test of four choices
-- that `bytes_in_use`, which the capacity is judged by, is the live blocks' total
-- `load`, `store`, edits through `bytes`, and the refusal of reads and writes outside a block
-- that the allocator itself doesn't panic, and that correct code passes, both against a plain model of the contract
+- that a failure, a panic, or going over a limit on time or memory fails a run, and that a cancel gives no verdict
+- that a repeatable failure always gets a finding, and never `:unrepeatable`. The search is also tried on every possible test of four choices.
+- which choices a seed other than 0 draws, that the junk varies, and that a seed means the same in every release
+- edits through `bytes`, other than those that `write` and `store` make
+- which `Misuse` a breach fails with, the call that a finding quotes, and the words of a report
+- the default capacity, alignment and seeds, and that freed memory is given back
+- that correct code passes from end to end, against a plain model of the contract
