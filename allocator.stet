@@ -353,17 +353,9 @@ fn fill_with_junk(edit bytes: [u8], edit rng: random.Rng) {
   claim every byte in bytes { byte != 0 }
 
   whole_words = bytes.size / 8
-  for i in 0..whole_words {
-    invariant every at in 0..i * 8 { bytes[at] != 0 }
+  for i in 0..whole_words { bytes.store_le64(i * 8, rng.next() | 0x0101_0101_0101_0101) }
 
-    bytes.store_le64(i * 8, rng.next() | 0x0101_0101_0101_0101)
-  }
-
-  for i in whole_words * 8..bytes.size {
-    invariant every at in 0..i { bytes[at] != 0 }
-
-    bytes[i] = u8.wrap(rng.next()) | 1
-  }
+  for i in whole_words * 8..bytes.size { bytes[i] = u8.wrap(rng.next()) | 1 }
 }
 
 // The definitions below are only for claims.
