@@ -216,6 +216,17 @@ test "a test that fails on just some of its runs isn't blamed on a choice"
   expect "{verdict}" == "fails, but not repeatably: flaky"
 }
 
+test "a check ends soon if a test fails twice by chance, and then never again"
+    with Runs = RunCounter {} {
+  verdict = check((edit _heap) => {
+    runs = Runs.count()
+    expect runs < 200
+    ensure(runs != 2 and runs != 30, "flaky")
+  })
+
+  expect verdict == :unrepeatable("flaky")
+}
+
 test "a panic is traced to its choice like any other failure" {
   sim.allow_panics(100)
   finding = found(check((edit heap) => {
