@@ -49,3 +49,27 @@ test "it ends even if the test's results are random" {
     expect (isolate((_, _) => Random.below(2) == 0) else []).is_sorted()
   }
 }
+
+// That's enough to finish looking for one choice, or to try twice to drop each of 50.
+test "the search ends within 100 runs of the test's last failure" (failing_runs: Set<u8>) {
+  last_failure = Int(failing_runs.keys().max() else 0)
+  var runs = 0
+  _ = isolate((_, _) => {
+    runs += 1
+    expect runs <= last_failure + 100
+    failing_runs.any(run => Int(run) == runs)
+  })
+}
+
+test "a test that fails on every nth run can't keep the search going" {
+  for period in 2..100 {
+    for first in 0..period {
+      var runs = 0
+      _ = isolate((_, _) => {
+        runs += 1
+        expect runs <= 1000
+        runs % period == first
+      })
+    }
+  }
+}
