@@ -83,7 +83,7 @@ These are **proved** of the allocator, for every seed, size and set of choices:
 These are **proved** of `check`, about the runs that it makes:
 - It returns `:passed` exactly when no run failed, and only after a run on the normal heap and one with each seed.
 - It returns `:fails_anyway` only if a run on the normal heap failed, and any other verdict only if one passed.
-- The search ends on choices with which a run failed, and without each of which a run passed. It gives up only if it never saw the test fail.
+- The search ends on choices with which a run failed, and without each of which a run passed. It gives up only if it never saw the test fail, or saw it both fail and pass with the same choices.
 
 **Checked on every call, and proved to be checked:** `check` returns a finding only after the test has failed five times on `finding.replay()`, and passed five times with each one of its choices returned to normal. A test that fails at random can still get one, about once in 1,000 checks at worst.
 
@@ -94,6 +94,7 @@ The compiler checks that the allocator uses no clock, randomness or other input,
 **Only tested:**
 - that a failure, a panic, or going over a limit on time or memory fails a run, and that a cancel gives no verdict
 - that a repeatable failure always gets a finding, and never `:unrepeatable`. The search is also tried on every possible test of four choices.
+- that the search ends soon after a test stops failing
 - which choices a seed other than 0 draws, that the junk varies, and that a seed means the same in every release
 - edits through `bytes`, other than those that `write` and `store` make
 - which `Misuse` a breach fails with, the call that a finding quotes, and the words of a report

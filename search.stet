@@ -7,14 +7,14 @@
 const last_position = 1 << 48
 
 // Returns rising positions whose choices make the test fail, while it passes without any one of
-// them. Returns none if it can't make the test fail.
+// them. Returns none if it can't make the test fail, or fail again with the same choices.
 //
 // `fails_with(end, kept)` runs the test with the seed's choices before `end` and those in `kept`.
 // Finding k choices among n takes about k * log2(n) runs.
 pub fn isolate<E>(fails_with: fn(Int, [Int]) -> Bool fails E) -> List<Int>? fails E {
   claim if succeeds and result is some(kept) { was_seen_to_fail(0, kept) and needs_each(kept) }
   claim if succeeds and result is none {
-    attempt(last_position) called and attempt never returned true
+    (attempt(last_position) called and attempt never returned true) or was_seen_to_differ()
   }
 
   var end = 16
@@ -29,6 +29,9 @@ pub fn isolate<E>(fails_with: fn(Int, [Int]) -> Bool fails E) -> List<Int>? fail
   var kept = List<Int>()
   while end > 0 and not attempt(0, kept, fails_with) {
     invariant end >= 0 and was_seen_to_fail(end, kept)
+
+    // After a chance failure, every earlier choice would seem needed, and each would take a pass.
+    if not kept.is_empty() and not attempt(end, kept, fails_with) { return none }
 
     var passing_end = 0
     while end - passing_end > 1 {
@@ -82,6 +85,11 @@ spec fn was_seen_to_fail(end: Int, kept: [Int]) -> Bool {
       (position < run_end or run_kept.has(position)) == (position < end or kept.has(position))
     }
   }
+}
+
+// Whether one run passed, and another failed, with the same choices.
+spec fn was_seen_to_differ() -> Bool {
+  any attempt(end, kept) returned false { was_seen_to_fail(end, kept) }
 }
 
 spec fn needs_each(kept: [Int]) -> Bool {
