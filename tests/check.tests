@@ -125,6 +125,16 @@ test "a habit that survives seed 0 is found by a mixed seed" {
   expect blamed(check(expects_one_direction)) is [(_, :falling_address)]
 }
 
+// As in a garbage collector, an odd word is a number, 0 is null, and any other is an address.
+fn traces_an_unset_field(edit heap: Allocator) {
+  word = heap.load(heap.allocate(8))
+  if word != 0 and word & 1 == 0 { _ = heap.load(word) }
+}
+
+test "a habit that only even junk breaks is found" {
+  expect blamed(check(traces_an_unset_field)) == [(1, :dirty_contents)]
+}
+
 test "code that keeps to the contract passes" (seed: Int, steps: List<Step>) {
   options = Options { seeds: [0, seed], capacity }
   expect check((edit heap) => { _ = follow(edit heap, steps) }, options) == :passed
