@@ -109,6 +109,17 @@ test "junk differs from seed to seed, and from call to call" {
   expect Set.of(words).size == 3
 }
 
+test "over the default seeds, each byte of junk takes every value but zero" {
+  at = each(0..11)  // These are a whole word, and the bytes after the last whole one.
+  var seen = Set<u8>()
+  for seed in 0..16 {
+    var heap = Allocator(seed)
+    for _ in 0..2000 { seen.add(heap.bytes(heap.allocate(11), 11)[at]) }
+  }
+
+  expect seen.keys().count(byte => byte != 0) == 255
+}
+
 test "minimal alignment gives what was asked, and no more" (seed: Int) {
   for power in 0..=29 {
     var heap = awkward_at(1, :minimal_alignment, seed)
