@@ -41,15 +41,21 @@ test "the same seed and calls give the same addresses and contents" (seed: Int, 
   expect follow(edit one, steps) == follow(edit other, steps)
 }
 
-// Users keep seeds in their regression tests, so a change here would break those.
-test "a seed means the same in every release" {
-  var heap = Allocator(7, capacity), digest: u64 = 0
+// Returns a digest of the addresses that a seed gives on a long walk, and one of the contents.
+fn digests(seed: Int) -> (u64, u64) {
+  var heap = Allocator(seed, capacity), addresses: u64 = 0, contents: u64 = 0
   for sighting in follow(edit heap, long_walk(1)) {
-    digest = digest *% 31 +% u64(sighting.address)
-    for byte in sighting.bytes { digest = digest *% 31 +% u64(byte) }
+    addresses = addresses *% 31 +% u64(sighting.address)
+    for byte in sighting.bytes { contents = contents *% 31 +% u64(byte) }
   }
 
-  expect digest == 2706226643331648044
+  (addresses, contents)
+}
+
+// Users keep seeds in their regression tests, so a change here would break those.
+test "a seed means the same in every release" {
+  expect digests(0) == (16233722225352530083, 1318412514725201972)
+  expect digests(7) == (10859120761659082692, 13612402880746294672)
 }
 
 test "a normal allocator never dirties, moves or reuses, and its addresses rise" (
