@@ -18,6 +18,7 @@
 - Any failure counts during the search. The one that's reported is from the final set of choices, and may differ from the first.
 - A panic is reported as "the work panicked". Its own message goes to the log.
 - At one call, reuse overrides a falling address and minimal alignment.
+- Every byte of a seed's junk has one bit set, whose number is the seed modulo 8. So it takes several seeds to see every value.
 - There's no limit on a run's time by default, since one could fail correct code.
 - A check that's canceled fails with `Canceled`, and gives no verdict.
 - A leak isn't a failure. A test can look at `heap.bytes_in_use`.

@@ -95,7 +95,7 @@ The compiler checks that the allocator uses no clock, randomness or other input,
 - that a failure, a panic, or going over a limit on time or memory fails a run, and that a cancel gives no verdict
 - that a repeatable failure always gets a finding, and never `:unrepeatable`. The search is also tried on every possible test of four choices.
 - that the search ends soon after a test stops failing
-- which choices a seed other than 0 draws, that the junk varies, and that a seed means the same in every release
+- which choices a seed other than 0 draws, that junk takes every value but zero, and that a seed means the same in every release
 - edits through `bytes`, other than those that `write` and `store` make
 - which `Misuse` a breach fails with, the call that a finding quotes, and the words of a report
 - the default capacity, alignment and seeds, and that freed memory is given back

@@ -345,17 +345,20 @@ fn Allocator.offset(self, alignment: Alignment) -> Offset {
 fn Allocator.dirty(edit self, address: Address, size: Size) fails Misuse {
   if not @chooses(:dirty_contents) { return }
   var rng = @plan.details(@choice(:dirty_contents))
-  fill_with_junk(edit @space.bytes(address, size), edit rng)
+  fill_with_junk(edit @space.bytes(address, size), edit rng, set_bit: @plan.seed.floor_mod(8))
 }
 
-// No byte is left zero, so that code which expects a zero never gets one by luck.
-fn fill_with_junk(edit bytes: [u8], edit rng: random.Rng) {
+// No byte is left zero, so that code which expects a zero never gets one by luck. The bit that
+// ensures this has to differ from seed to seed, or code that needs it to be set would always pass.
+fn fill_with_junk(edit bytes: [u8], edit rng: random.Rng, set_bit: Int) {
+  require 0 <= set_bit < 8
   claim every byte in bytes { byte != 0 }
 
+  mask = u64(0x0101_0101_0101_0101) << set_bit
   whole_words = bytes.size / 8
-  for i in 0..whole_words { bytes.store_le64(i * 8, rng.next() | 0x0101_0101_0101_0101) }
+  for i in 0..whole_words { bytes.store_le64(i * 8, rng.next() | mask) }
 
-  for i in whole_words * 8..bytes.size { bytes[i] = u8.wrap(rng.next()) | 1 }
+  for i in whole_words * 8..bytes.size { bytes[i] = u8.wrap(rng.next() | mask) }
 }
 
 // The definitions below are only for claims.
