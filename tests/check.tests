@@ -1,4 +1,5 @@
 import awkward { Allocator, Canceled, Choice, Finding, Options, Quirk, Verdict, check, ensure }
+import runtime
 import sim
 import tasks
 import ./model { Step, capacity, follow }
@@ -297,4 +298,13 @@ test "a run that goes on waiting after a cancel isn't counted as a failure" {
   _ = tasks.within(10ms, () => {
     expect check((edit _heap) => loop { _ = tasks.sleep(1s) }, options) fails Canceled {}
   })
+}
+
+test "a test that gives up as if it were canceled is traced, since the check wasn't" {
+  sim.allow_panics(100)
+  verdict = check((edit heap) => {
+    if heap.load(heap.allocate(8)) != 0 { runtime.abort_task(:transient("busy")) }
+  })
+
+  expect blamed(verdict) == [(1, :dirty_contents)]
 }
