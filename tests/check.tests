@@ -308,3 +308,36 @@ test "a test that gives up as if it were canceled is traced, since the check was
 
   expect blamed(verdict) == [(1, :dirty_contents)]
 }
+
+type Mishap = failure | inner_cancel | panicking | too_much_memory | transient | permanent
+
+fn suffer(edit heap: Allocator, mishap: Mishap) {
+  match mishap {
+    :failure => ensure(false, "it failed")
+    :inner_cancel => fail Canceled {}
+    :panicking => panic("it panicked")
+    :too_much_memory => _ = heap.allocate(8 << 20)
+    :transient => runtime.abort_task(:transient("busy"))
+    :permanent => runtime.abort_task(:permanent("broken"))
+  }
+}
+
+test "however a run ends, a check gives a verdict unless it was canceled itself" {
+  sim.allow_panics(100)
+  (mishap, is_canceled) = (each(Mishap.all), each(false, true))
+
+  // The normal run takes a second, so the cancel comes during the first awkward one.
+  patience = if is_canceled { 1.5s } else { 1h }
+  verdict: Verdict? = tasks.cancel_when(
+    () => check((edit heap) => {
+      _ = tasks.sleep(1s)
+      if heap.load(heap.allocate(8)) != 0 { suffer(edit heap, mishap) }
+    }, small_memory),
+    () => { _ = tasks.sleep(patience) },
+  ) catch Canceled(_) {
+    none
+  }
+
+  expect (verdict is none) == is_canceled
+  if verdict is some(given) { expect blamed(given) == [(1, :dirty_contents)] }
+}
