@@ -64,7 +64,7 @@ Seed 0 makes every choice awkward, and each other seed has its own mix. The same
 | `:fails_anyway(failure)` | It fails on the normal heap, as code that reads a freed block does. |
 | `:unrepeatable(failure)` | It gave different results for the same choices. |
 
-- A run fails if the test fails, panics or goes over a limit. Inside it, use `ensure` or `fail`, since an `expect` ends the whole test at once.
+- A run fails if the test fails, panics, aborts its task or goes over a limit. Inside it, use `ensure` or `fail`, since an `expect` ends the whole test at once.
 - If the code may panic and you call `check` from a test, begin that test with `sim.allow_panics(1000)`.
 - `check(f, Options { seeds: [3], capacity: 4096 })` sets the seeds, which are otherwise 0 to 15, and the capacity.
 - Junk can send code into an endless loop. To trace that too, add `limits: tasks.Limits { cpu: :total(1s) }` to the options.
@@ -92,7 +92,7 @@ The proofs about `check` stop at the test. They take each run's result as given,
 The compiler checks that the allocator uses no clock, randomness or other input, so the same seed and calls give the same addresses and contents.
 
 **Only tested:**
-- that a failure, a panic, or going over a limit on time or memory fails a run, and that a cancel gives no verdict
+- that a failure, a panic, an abort, or going over a limit on time or memory fails a run, and that a check gives no verdict just when it's canceled
 - that a repeatable failure always gets a finding, and never `:unrepeatable`. The search is also tried on every possible test of four choices.
 - that the search ends soon after a test stops failing
 - which choices a seed other than 0 draws, that junk takes every value but zero, and that a seed means the same in every release

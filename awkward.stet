@@ -54,7 +54,7 @@ pub fn ensure(condition: Bool, message: Str) fails Unmet {
 // Runs a test on a normal heap, and then on awkward ones. If one of those makes it fail, this runs
 // it again with more and more choices returned to normal, and reports the ones that it still needs.
 //
-// A run fails if `subject` fails, panics or goes over a limit.
+// A run fails if `subject` fails, panics, aborts its task or goes over a limit.
 pub fn check<E: Shown>(
   subject: concurrent fn(edit Allocator) fails E,
   options: Options = Options {},
@@ -116,8 +116,9 @@ fn run<E: Shown>(
     Run.passed(own_heap.calls)
   }) catch tasks.StopReport(stop) {
     match stop.reason {
-      :panic | :memory | :cpu => Run.failed("{stop}")
-      :canceled | :shutdown => fail Canceled {}
+      // A test that gives up by itself also stops as `:canceled`. A real cancel is caught below.
+      :panic | :memory | :cpu | :canceled => Run.failed("{stop}")
+      :shutdown => fail Canceled {}
     }
   }
 

@@ -52,12 +52,16 @@ fn fills_the_largest_block(edit heap: Allocator) {
   ensure(moved != block and heap.load(moved + size - 8) == 7, "the largest block lost its end")
 }
 
-fn gives_no_verdict_after_a_cancel() {
+// Another task can only cancel one that waits.
+fn waits_and_spins(edit heap: Allocator) {
+  if heap.load(heap.allocate(8)) != 0 { _ = tasks.sleep(10s) }
+  spins(edit heap)
+}
+
+fn gives_no_verdict<E: Shown>(subject: concurrent fn(edit Allocator) fails E) {
   options = Options { seeds: [0], limits: tasks.Limits { stop_after_cancel: 50ms } }
-  _ = tasks.within(50ms, () => {
-    verdict = check(spins, options) catch Canceled(_) { return }
-    panic("a check that was canceled said that the test {verdict}")
-  })
+  verdict = check(subject, options) catch Canceled(_) { return }
+  panic("a check that was canceled said that the test {verdict}")
 }
 
 fn main() {
@@ -71,7 +75,8 @@ fn main() {
   ensure_blames(check(trusts_a_size), 1, :dirty_contents)
   ensure_blames(check(forgets_one_of_many), 76_544, :dirty_contents)
 
-  gives_no_verdict_after_a_cancel()
+  _ = tasks.within(50ms, () => gives_no_verdict(spins))
+  tasks.cancel_when(() => gives_no_verdict(waits_and_spins), () => { _ = tasks.sleep(50ms) })
 
   verdict = check(fills_the_default_capacity, Options { seeds: [0] })
   ensure(verdict == :passed, "with 1 GiB in use, the test {verdict}")
