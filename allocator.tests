@@ -1,3 +1,5 @@
+import sim
+
 test "a normal allocator honors every habit" {
   var heap = Allocator.normal()
   first = heap.allocate(4, alignment: 1)
@@ -201,4 +203,15 @@ test "the calls that succeed are listed in order" {
     "free(a block of 10)",
     "allocate_zeroed(0, alignment: 2)",
   ]
+}
+
+test "a block that loses and regains a byte at a power of two isn't copied each time" {
+  size = 1 << 16
+  var heap = Allocator.normal()
+  block = heap.allocate(size)
+  allocated = sim.bytes_allocated(() => {
+    for _ in 0..100 { _ = heap.resize(heap.resize(block, size - 1), size) }
+  })
+
+  expect allocated < 5 * size
 }
