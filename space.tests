@@ -1,3 +1,5 @@
+import sim
+
 fn holding(contents: [u8]) -> Block { Block { contents, alignment: 1 } }
 
 test "a new block goes above or below all the earlier ones" (places: List<(Direction, Offset)>) {
@@ -40,6 +42,28 @@ test "a block is removed once, by its first address" {
   expect space.remove(block, :freed(2)) == holding([1, 2])
   expect space.remove(block, :freed(3)) fails :stale(_, :freed(2))
   expect space.bytes(block + 1, 1) fails :stale(_, :freed(2))
+}
+
+type Power = Int where 0 <= it <= 14
+
+// A list gets new memory whenever it's copied, so that counts the work. Sizes are drawn near the
+// powers of two, where a list runs out of room or gives it back.
+test "resizing takes work in proportion to the bytes that it adds and drops" (
+  steps: List<(Power, i8, i8)>,
+) {
+  var space = Space.new(), changed = 0
+  block = space.add(:up, 0, holding([]))
+  allocated = sim.bytes_allocated(() => {
+    for (power, first, second) in steps {
+      for i in 0..40 {
+        size = max(0, (1 << power) + Int(if i % 2 == 0 { first } else { second }))
+        changed += (size - space.size_of(block)).abs()
+        space.set_size(block, size)
+      }
+    }
+  })
+
+  expect allocated <= 16 * changed
 }
 
 fn message(misuse: Misuse) -> Text { "{misuse}" }
