@@ -98,5 +98,5 @@ The compiler checks that the allocator uses no clock, randomness or other input,
 - which choices a seed other than 0 draws, that junk takes every value but zero, and that a seed means the same in every release
 - edits through `bytes`, other than those that `write` and `store` make
 - which `Misuse` a breach fails with, the call that a finding quotes, and the words of a report
-- the default capacity, alignment and seeds, and that freed memory is given back
+- the default capacity, alignment and seeds, that freed memory is given back, and that a resize costs in proportion to the bytes that it adds or drops
 - that correct code passes from end to end, against a plain model of the contract

@@ -47,8 +47,10 @@ Misuse is Shown {
 
 pub fn hex(address: Address) -> Text { "0x{u64.wrap(address).hex(1)}" }
 
-// What a block takes with it when it moves.
-pub data Block { contents: List<u8>, alignment: Alignment } where contents.size <= max_size
+// What a block takes with it when it moves. `peak_size` is the most that it has been shrunk from
+// since it last gave real memory back.
+pub data Block { contents: List<u8>, alignment: Alignment, peak_size: Size = 0 }
+  where contents.size <= max_size
 
 // A slot remembers a block that has left it, so that a stale address can be told from a wild one.
 type Slot { address: Address, block: Block, ending: Ending? = none }
@@ -125,14 +127,18 @@ pub fn Space.set_size(edit self, address: Address, size: Size) fails Misuse {
 
   claim @agrees_except_at(old self, address)
 
-  edit contents = @slots[@find_start(address)].block.contents
-  if size >= contents.size {
-    contents.grow_to(size, 0)
-  } else {
-    // Real memory is given back at each power of two, so that shrinking by single bytes is cheap.
-    gives_back = size.bit_width() < contents.size.bit_width()
-    contents.truncate(size)
-    if gives_back { contents.shrink_to_fit() }
+  edit block = @slots[@find_start(address)].block
+  if size >= block.contents.size { block.contents.grow_to(size, 0) } else { block.shrink(size) }
+}
+
+// Giving real memory back copies the block, so that waits until it has lost half of its bytes.
+// It isn't worth doing for a block that never took more than its slot's own 64 bytes.
+fn Block.shrink(edit self, size: Size) {
+  @peak_size = max(@peak_size, @contents.size)
+  @contents.truncate(size)
+  if size <= @peak_size / 2 and @peak_size > 64 {
+    @contents.shrink_to_fit()
+    @peak_size = 0
   }
 }
 

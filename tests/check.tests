@@ -285,6 +285,15 @@ test "a block that's freed or shrunk stops counting toward a memory limit" {
   }, small_memory) == :passed
 }
 
+test "a block that's shrunk a little at a time stops counting toward a memory limit too" {
+  expect check((edit heap) => {
+    for _ in 0..32 {
+      var block = heap.allocate_zeroed(1 << 18)
+      for kib in reverse 1..256 by 4 { block = heap.resize(block, kib << 10) }
+    }
+  }, small_memory) == :passed
+}
+
 test "a check that's canceled gives no verdict" {
   nap = each(700ms, 2s)
   _ = tasks.within(1s, () => {
