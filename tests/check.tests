@@ -115,6 +115,17 @@ test "a habit is traced even if the code works on a copy of the heap" {
     """
 }
 
+test "a copy's junk isn't blamed on a free that the test's own heap got" {
+  verdict = check((edit heap) => {
+    block = heap.allocate(8)
+    counter = Counter(copy heap)
+    heap.free(block)
+    ensure(counter.heap.load(counter.address) == 0, "not zero")
+  })
+
+  expect explanation(verdict)[0] == "call 2, on a copy of the heap, filled the new bytes with junk"
+}
+
 // It copes with addresses that all rise or all fall.
 fn expects_one_direction(edit heap: Allocator) {
   blocks = List.filled_by(8, _ => heap.allocate(8))
