@@ -126,6 +126,53 @@ test "a copy's junk isn't blamed on a free that the test's own heap got" {
   expect explanation(verdict)[0] == "call 2, on a copy of the heap, filled the new bytes with junk"
 }
 
+// Has the habit that a quirk exposes, at the fourth call of a new heap.
+fn has_habit(edit heap: Allocator, quirk: Quirk) {
+  earlier_calls = match quirk {
+    :dirty_contents | :minimal_alignment => 3
+    :move_on_shrink | :move_on_growth => 2
+    :falling_address | :immediate_reuse => 1
+  }
+
+  for _ in 0..earlier_calls { _ = heap.allocate(8) }
+  match quirk {
+    :dirty_contents => trusts_zeros(edit heap)
+    :minimal_alignment => tags_low_bits(edit heap)
+    :falling_address => orders_by_address(edit heap)
+    :move_on_shrink => ignores_resize(edit heap, 8)
+    :move_on_growth => ignores_resize(edit heap, 32)
+    :immediate_reuse => uses_address_as_id(edit heap)
+  }
+}
+
+// Whether a quirk at the fourth call changes what the steps see, by itself or along with a move.
+fn makes_a_difference(quirk: Quirk, steps: [Step]) -> Bool {
+  moves = [Quirk.move_on_shrink, :move_on_growth].filter(move => move != quirk)
+  others = moves.map(move => Choice { call: 4, quirk: move })
+  var without = Allocator.with_choices(0, others, capacity)
+  var with_it = Allocator.with_choices(0, others + [Choice { call: 4, quirk }], capacity)
+  follow(edit without, steps) != follow(edit with_it, steps)
+}
+
+test "a finding quotes a call of the test's own heap just if its quirk can affect that call" {
+  quirk = each(Quirk.all)
+  size = each(u8(0), 15, 16, 17)
+  fourth = each(Step.allocate(size, 3), :allocate_zeroed(size, 3), :resize(0, size), :free(0))
+  steps: List<Step> = [:allocate(16, 3), :allocate(8, 3), :free(1), fourth]
+
+  verdict = check(
+    (edit heap) => {
+      var other = copy heap
+      _ = follow(edit heap, steps)
+      has_habit(edit other, quirk)
+    },
+    Options { capacity },
+  )
+
+  expect blamed(verdict) == [(4, quirk)]
+  expect (found(verdict).culprits[0].call is not none) == makes_a_difference(quirk, steps)
+}
+
 // It copes with addresses that all rise or all fall.
 fn expects_one_direction(edit heap: Allocator) {
   blocks = List.filled_by(8, _ => heap.allocate(8))
