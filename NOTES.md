@@ -23,4 +23,4 @@
 - A check that's canceled fails with `Canceled`, and gives no verdict.
 - A leak isn't a failure. A test can look at `heap.bytes_in_use`.
 - An allocator keeps a small record of each call and each new address, and panics at its 2^29th new address.
-- A copy of a heap numbers its calls on from where it was copied, and gets the same choices at the same numbers. A finding quotes the call with that number on the test's own heap. If there's none, `culprit.call` is none, and the report says "on a copy of the heap".
+- A copy of a heap numbers its calls on from where it was copied, and gets the same choices at the same numbers. A finding quotes the call with that number on the test's own heap. If there's none, or the quirk can't affect such a call, `culprit.call` is none, and the report says "on a copy of the heap".

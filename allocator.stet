@@ -41,6 +41,20 @@ Call is Shown {
   }
 }
 
+// Whether this quirk can make any difference to such a call.
+internal fn Call.can_have(self, quirk: Quirk) -> Bool {
+  match quirk {
+    :dirty_contents => match self {
+      :allocate(size, _) => size > 0
+      :resize(old_size, size) => size > old_size
+      :allocate_zeroed(_, _) | :free(_) => false
+    }
+    :minimal_alignment | :falling_address | :immediate_reuse => self is not :free(_)
+    :move_on_shrink => self is :resize(old_size, size) and size <= old_size
+    :move_on_growth => self is :resize(old_size, size) and size > old_size
+  }
+}
+
 pub type Allocator {
   plan: Plan,
   space: Space = Space.new(),

@@ -175,10 +175,17 @@ fn confirm<E: Shown>(
     :passed(calls) = try run_repeatedly(subject, with_others, options.limits) else return none
 
     // This run was the same as the failing one up to the choice, so it made the same call there.
-    culprits.push(Culprit { choice, call: calls.get(choice.call - 1) })
+    culprits.push(Culprit { choice, call: call_with(choice, calls) })
   }
 
   Finding { seed, capacity: options.capacity, culprits, failure }
+}
+
+// Returns the call at which a choice was made, or none if that can only have been on a copy of the
+// heap, which numbers its calls alike.
+fn call_with(choice: Choice, calls: [Call]) -> Call? {
+  call = try calls.get(choice.call - 1)
+  if call.can_have(choice.quirk) { call } else { none }
 }
 
 // The definitions below are only for claims.

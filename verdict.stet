@@ -15,7 +15,7 @@ pub type Verdict =
 pub data Finding { seed: Int, capacity: Capacity, culprits: List<Culprit>, failure: Text }
 
 // An awkward choice, and the call at which it was made. That's none if only a copy of the test's
-// heap got the call, since a copy lists its calls for itself.
+// heap got such a call, since a copy lists its calls for itself.
 pub data Culprit { choice: Choice, call: Call? }
 
 pub fn Finding.choices(self) -> List<Choice> { @culprits.map(culprit => culprit.choice) }
