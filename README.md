@@ -59,7 +59,7 @@ Seed 0 makes every choice awkward, and each other seed has its own mix. The same
 ## The verdict
 | `check` returns | When |
 |-|-|
-| `:passed` | The test passed on the normal heap and with every seed. |
+| `:passed` | The test passed on the normal heap and with every seed. A habit that only some junk breaks can be missed, and more seeds make that less likely. |
 | `:exposed(finding)` | It fails with `finding.culprits` awkward, and passes if any one of them is normal. `finding.replay()` gives that heap again. |
 | `:fails_anyway(failure)` | It fails on the normal heap, as code that reads a freed block does. |
 | `:unrepeatable(failure)` | It gave different results for the same choices. |
@@ -68,6 +68,7 @@ Seed 0 makes every choice awkward, and each other seed has its own mix. The same
 - If the code may panic and you call `check` from a test, begin that test with `sim.allow_panics(1000)`.
 - `check(f, Options { seeds: [3], capacity: 4096 })` sets the seeds, which are otherwise 0 to 15, and the capacity.
 - Junk can send code into an endless loop. To trace that too, add `limits: tasks.Limits { cpu: :total(1s) }` to the options.
+- Leave plenty of room in a limit. It also counts the time to write junk, and about 100 bytes for each call, so a tight one can blame a choice for correct code. The capacity doesn't count those bytes, so use `memory` if junk may make the code allocate without end.
 
 A call takes about 50 ns. Finding one choice among three million calls takes about 6 seconds (bench/main.stet).
 

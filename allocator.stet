@@ -6,7 +6,7 @@ import ./space {
   offset_limit, offset_sets_alignment, out_of_addresses,
 }
 
-// A normal block starts on a cache line, which suits any habit that real allocators have taught.
+// A normal block starts on a cache line, which is as much as most allocators give a small one.
 const normal_alignment = 64
 
 // The most bytes that can be in use at once. It stops a size that was read from junk from filling
@@ -83,7 +83,7 @@ pub fn Allocator.new(seed: Int = 0, capacity: Capacity = default_capacity) -> Al
   Allocator.following(Plan(seed, Int.max_value(), []), capacity)
 }
 
-// Returns an allocator that honors every habit.
+// Returns an allocator whose choices are all normal.
 pub fn Allocator.normal(capacity: Capacity = default_capacity) -> Allocator {
   claim result.is_unused(capacity)
   claim every choice: Choice { not result.plan.is_awkward(choice) }

@@ -30,8 +30,8 @@ pub data Options {
   // The test is run with each of these, until it fails.
   seeds: List<Int> = List.filled_by(16, seed => seed),
   capacity: Capacity = default_capacity,
-  // Limits on each run. With one on CPU time, a test that loops forever counts as failing. Leave
-  // plenty of room, or a correct test may be stopped too.
+  // Limits on each run. With one on CPU time, a test that loops forever counts as failing. They
+  // count the allocator's own work, so leave plenty of room, or a correct test may be stopped too.
   limits: tasks.Limits = tasks.Limits {},
 } where not seeds.is_empty()
 
