@@ -69,6 +69,13 @@ pub fn check<E: Shown>(
       and is_confirmed(finding)
   }
 
+  // Going over a limit may be the allocator's doing, so it never shows an assumption.
+  claim if succeeds and result is :exposed(finding) {
+    any run_repeatedly(_, given, _) returned some(:failed(failure)) {
+      identical(given, finding.replay()) and not failure.is_over_limit
+    }
+  }
+
   claim if succeeds {
     match result {
       :fails_anyway(failure) => failed_on(Allocator.normal(options.capacity), failure)
@@ -85,24 +92,27 @@ pub fn check<E: Shown>(
 
   (capacity, limits) = (options.capacity, options.limits)
   if run(subject, Allocator.normal(capacity), limits) is :failed(failure) {
-    return :fails_anyway(failure)
+    return :fails_anyway(failure.text)
   }
 
   for seed in options.seeds {
     :failed(failure) = run(subject, Allocator(seed, capacity), limits) else continue
     positions = search.isolate((end, kept) => {
       run(subject, Allocator.following(Plan(seed, end, kept), capacity), limits) is :failed(_)
-    }) else return :unrepeatable(failure)
+    }) else return :unrepeatable(failure.text)
 
     choices = positions.map(position => Choice.at(position))
-    finding = confirm(subject, seed, choices, options) else return :unrepeatable(failure)
+    finding = confirm(subject, seed, choices, options) else return :unrepeatable(failure.text)
     return :exposed(finding)
   }
 
   :passed
 }
 
-type Run = passed(List<Call>) | failed(Text)
+type Run = passed(List<Call>) | failed(Failure)
+
+// The text can't show whether a limit was the cause, since a test may fail with any words.
+data Failure { text: Text, is_over_limit: Bool = false }
 
 // Runs the test on a copy of a heap.
 fn run<E: Shown>(
@@ -112,12 +122,13 @@ fn run<E: Shown>(
 ) -> Run {
   outcome = tasks.isolated(limits, () => {
     var own_heap = copy heap
-    subject(edit own_heap) catch failure { return Run.failed("{failure}") }
+    subject(edit own_heap) catch failure { return Run.failed(Failure { text: "{failure}" }) }
     Run.passed(own_heap.calls)
   }) catch tasks.StopReport(stop) {
     match stop.reason {
       // A test that gives up by itself also stops as `:canceled`. A real cancel is caught below.
-      :panic | :memory | :cpu | :canceled => Run.failed("{stop}")
+      :panic | :canceled => Run.failed(Failure { text: "{stop}" })
+      :memory | :cpu => Run.failed(Failure { text: "{stop}", is_over_limit: true })
       :shutdown => fail Canceled {}
     }
   }
@@ -178,7 +189,7 @@ fn confirm<E: Shown>(
     culprits.push(Culprit { choice, call: call_with(choice, calls) })
   }
 
-  Finding { seed, capacity: options.capacity, culprits, failure }
+  Finding { seed, capacity: options.capacity, culprits, failure: failure.text }
 }
 
 // Returns the call at which a choice was made, or none if that can only have been on a copy of the
@@ -194,8 +205,8 @@ spec fn passed_on(heap: Allocator) -> Bool {
   any run(_, given, _) returned :passed(_) { identical(given, heap) }
 }
 
-spec fn failed_on(heap: Allocator, failure: Text) -> Bool {
-  any run(_, given, _) returned :failed(text) { identical(given, heap) and text == failure }
+spec fn failed_on(heap: Allocator, text: Text) -> Bool {
+  any run(_, given, _) returned :failed(failure) { identical(given, heap) and failure.text == text }
 }
 
 // Whether the test kept failing on a finding's replay, and kept passing without each of its
@@ -209,9 +220,9 @@ spec fn is_confirmed(finding: Finding) -> Bool {
     }
 }
 
-spec fn kept_failing_on(heap: Allocator, failure: Text) -> Bool {
-  any run_repeatedly(_, given, _) returned some(:failed(text)) {
-    identical(given, heap) and text == failure
+spec fn kept_failing_on(heap: Allocator, text: Text) -> Bool {
+  any run_repeatedly(_, given, _) returned some(:failed(failure)) {
+    identical(given, heap) and failure.text == text
   }
 }
 
