@@ -21,6 +21,7 @@ pub type Choice = plan.Choice
 pub type Quirk = plan.Quirk
 pub type Verdict = verdict.Verdict
 pub type Finding = verdict.Finding
+pub type Overrun = verdict.Overrun
 pub type Culprit = verdict.Culprit
 
 // With this many repeats, a test that fails at random gets a finding once in 1,024 checks at most.
@@ -30,8 +31,8 @@ pub data Options {
   // The test is run with each of these, until it fails.
   seeds: List<Int> = List.filled_by(16, seed => seed),
   capacity: Capacity = default_capacity,
-  // Limits on each run. With one on CPU time, a test that loops forever counts as failing. They
-  // count the allocator's own work, so leave plenty of room, or a correct test may be stopped too.
+  // Limits on each run. With one on CPU time, a test that loops forever gets `:over_limit`. They
+  // count the allocator's own work, so leave plenty of room, or a correct test may get that too.
   limits: tasks.Limits = tasks.Limits {},
 } where not seeds.is_empty()
 
@@ -56,24 +57,20 @@ pub fn ensure(condition: Bool, message: Str) fails Unmet {
 //
 // A run fails if `subject` fails, panics, aborts its task or goes over a limit.
 pub fn check<E: Shown>(
-  subject: concurrent fn(edit Allocator) fails E,
+  subject: concurrent fn(edit Allocator) fails E | tasks.StopReport,
   options: Options = Options {},
 ) -> Verdict fails Canceled uses tasks {
   claim before run(_, heap, limits) {
     heap.capacity == options.capacity and limits == options.limits
   }
 
-  claim if succeeds and result is :exposed(finding) {
-    finding.capacity == options.capacity
-      and options.seeds.has(finding.seed)
-      and is_confirmed(finding)
+  claim if succeeds and result is :exposed(_) | :over_limit(_) {
+    any seed in options.seeds { is_confirmed(result, seed, options.capacity) }
   }
 
   // Going over a limit may be the allocator's doing, so it never shows an assumption.
   claim if succeeds and result is :exposed(finding) {
-    any run_repeatedly(_, given, _) returned some(:failed(failure)) {
-      identical(given, finding.replay()) and not failure.is_over_limit
-    }
+    kept_failing_on(finding.replay(), finding.failure, is_over_limit: false)
   }
 
   claim if succeeds {
@@ -102,8 +99,7 @@ pub fn check<E: Shown>(
     }) else return :unrepeatable(failure.text)
 
     choices = positions.map(position => Choice.at(position))
-    finding = confirm(subject, seed, choices, options) else return :unrepeatable(failure.text)
-    return :exposed(finding)
+    return confirm(subject, seed, choices, options) else :unrepeatable(failure.text)
   }
 
   :passed
@@ -116,21 +112,24 @@ data Failure { text: Text, is_over_limit: Bool = false }
 
 // Runs the test on a copy of a heap.
 fn run<E: Shown>(
-  subject: concurrent fn(edit Allocator) fails E,
+  subject: concurrent fn(edit Allocator) fails E | tasks.StopReport,
   heap: Allocator,
   limits: tasks.Limits,
 ) -> Run {
   outcome = tasks.isolated(limits, () => {
     var own_heap = copy heap
-    subject(edit own_heap) catch failure { return Run.failed(Failure { text: "{failure}" }) }
+    {
+      // If the test has an isolated call of its own, the run's limit on memory may stop just that.
+      subject(edit own_heap) catch tasks.StopReport(stop) { return Run.failed(failure_of(stop)) }
+    } catch failure {
+      return Run.failed(Failure { text: "{failure}" })
+    }
+
     Run.passed(own_heap.calls)
   }) catch tasks.StopReport(stop) {
-    match stop.reason {
-      // A test that gives up by itself also stops as `:canceled`. A real cancel is caught below.
-      :panic | :canceled => Run.failed(Failure { text: "{stop}" })
-      :memory | :cpu => Run.failed(Failure { text: "{stop}", is_over_limit: true })
-      :shutdown => fail Canceled {}
-    }
+    // A test that gives up by itself also stops as `:canceled`. A real cancel is caught below.
+    if stop.reason == :shutdown { fail Canceled {} }
+    Run.failed(failure_of(stop))
   }
 
   // A test whose waits were cut short may have failed for that reason alone.
@@ -138,10 +137,19 @@ fn run<E: Shown>(
   outcome
 }
 
+fn failure_of(stop: tasks.StopReport) -> Failure {
+  is_over_limit = match stop.reason {
+    :memory | :cpu => true
+    :panic | :canceled | :shutdown => false
+  }
+
+  Failure { text: "{stop}", is_over_limit }
+}
+
 // Returns none if a run passes where another failed. The repeats are back to back, so that a test
 // which fails on every nth run can't fall in step with them.
 fn run_repeatedly<E: Shown>(
-  subject: concurrent fn(edit Allocator) fails E,
+  subject: concurrent fn(edit Allocator) fails E | tasks.StopReport,
   heap: Allocator,
   limits: tasks.Limits,
 ) -> Run? {
@@ -160,16 +168,14 @@ fn run_repeatedly<E: Shown>(
   first
 }
 
-// Returns a finding only if the test repeatably fails with these choices, and passes without each.
+// Returns a verdict only if the test repeatably fails with these choices, and passes without each.
 fn confirm<E: Shown>(
-  subject: concurrent fn(edit Allocator) fails E,
+  subject: concurrent fn(edit Allocator) fails E | tasks.StopReport,
   seed: Int,
   choices: [Choice],
   options: Options,
-) -> Finding? {
-  claim if succeeds and result is some(finding) {
-    finding.seed == seed and finding.capacity == options.capacity and is_confirmed(finding)
-  }
+) -> Verdict? {
+  claim if succeeds and result is some(given) { is_confirmed(given, seed, options.capacity) }
 
   if choices.is_empty() { return none }
   with_all = Allocator.with_choices(seed, choices, options.capacity)
@@ -189,7 +195,11 @@ fn confirm<E: Shown>(
     culprits.push(Culprit { choice, call: call_with(choice, calls) })
   }
 
-  Finding { seed, capacity: options.capacity, culprits, failure: failure.text }
+  if failure.is_over_limit {
+    :over_limit(Overrun { seed, capacity: options.capacity, culprits, failure: failure.text })
+  } else {
+    :exposed(Finding { seed, capacity: options.capacity, culprits, failure: failure.text })
+  }
 }
 
 // Returns the call at which a choice was made, or none if that can only have been on a copy of the
@@ -209,21 +219,31 @@ spec fn failed_on(heap: Allocator, text: Text) -> Bool {
   any run(_, given, _) returned :failed(failure) { identical(given, heap) and failure.text == text }
 }
 
-// Whether the test kept failing on a finding's replay, and kept passing without each of its
-// choices.
-spec fn is_confirmed(finding: Finding) -> Bool {
-  choices = finding.choices()
-  not choices.is_empty()
-    and kept_failing_on(finding.replay(), finding.failure)
-    and every index in 0..choices.size {
-      kept_passing_with(finding.seed, choices.without(index), finding.capacity)
-    }
+// Whether a verdict names choices of this seed, and the test kept failing on its replay, and kept
+// passing without each of them.
+spec fn is_confirmed(given: Verdict, seed: Int, capacity: Capacity) -> Bool {
+  match given {
+    :exposed(finding) => finding.seed == seed
+      and finding.capacity == capacity
+      and kept_failing_on(finding.replay(), finding.failure, is_over_limit: false)
+      and needs_each(seed, finding.choices(), capacity)
+    :over_limit(overrun) => overrun.seed == seed
+      and overrun.capacity == capacity
+      and kept_failing_on(overrun.replay(), overrun.failure, is_over_limit: true)
+      and needs_each(seed, overrun.choices(), capacity)
+    else => false
+  }
 }
 
-spec fn kept_failing_on(heap: Allocator, text: Text) -> Bool {
+spec fn kept_failing_on(heap: Allocator, text: Text, is_over_limit: Bool) -> Bool {
   any run_repeatedly(_, given, _) returned some(:failed(failure)) {
-    identical(given, heap) and failure.text == text
+    identical(given, heap) and failure.text == text and failure.is_over_limit == is_over_limit
   }
+}
+
+spec fn needs_each(seed: Int, choices: [Choice], capacity: Capacity) -> Bool {
+  not choices.is_empty()
+    and every index in 0..choices.size { kept_passing_with(seed, choices.without(index), capacity) }
 }
 
 spec fn kept_passing_with(seed: Int, choices: [Choice], capacity: Capacity) -> Bool {

@@ -6,6 +6,8 @@ import ./plan { Choice }
 pub type Verdict =
   | passed
   | exposed(Finding)
+  // The test went over a limit. Either its code or the allocator may have used that up.
+  | over_limit(Overrun)
   // The test fails with every choice normal, so no choice is to blame.
   | fails_anyway(Text)
   // The test failed, but gave different results for the same choices.
@@ -13,6 +15,10 @@ pub type Verdict =
 
 // Choices that together make a test fail, though it passes if any one of them is normal.
 pub data Finding { seed: Int, capacity: Capacity, culprits: List<Culprit>, failure: Text }
+
+// Choices that together send a test over a limit on time or memory, though it passes if any one of
+// them is normal. Unlike a Finding, this doesn't show that the code assumes anything.
+pub data Overrun { seed: Int, capacity: Capacity, culprits: List<Culprit>, failure: Text }
 
 // An awkward choice, and the call at which it was made. That's none if only a copy of the test's
 // heap got such a call, since a copy lists its calls for itself.
@@ -27,11 +33,21 @@ pub fn Finding.replay(self) -> Allocator {
   Allocator.with_choices(@seed, @choices(), @capacity)
 }
 
+pub fn Overrun.choices(self) -> List<Choice> { @culprits.map(culprit => culprit.choice) }
+
+// Returns a new allocator on which the test goes over the same limit again.
+pub fn Overrun.replay(self) -> Allocator {
+  claim result.is_new_with(@seed, @culprits.map(culprit => culprit.choice), @capacity)
+
+  Allocator.with_choices(@seed, @choices(), @capacity)
+}
+
 Verdict is Shown {
   fn text(self) -> Text {
     match self {
       :passed => "passed"
       :exposed(finding) => "{finding}"
+      :over_limit(overrun) => "{overrun}"
       :fails_anyway(failure) => "fails even on a normal heap: {failure}"
       :unrepeatable(failure) => "fails, but not repeatably: {failure}"
     }
@@ -43,11 +59,24 @@ Finding is Shown {
     var text = "fails with seed {@seed}: {@failure}"
     for culprit in @culprits {
       quirk = culprit.choice.quirk
-      call = culprit.call.map(call => "{call}") else "on a copy of the heap"
-      text.add("\n  call {culprit.choice.call}, {call}, {quirk.behavior}")
+      text.add("\n  {culprit.description()}")
       text.add("\n    {quirk.name}: the code assumes that {quirk.assumption}")
     }
 
     text
   }
+}
+
+Overrun is Shown {
+  fn text(self) -> Text {
+    var text = "goes over a limit with seed {@seed}: {@failure}"
+    for culprit in @culprits { text.add("\n  {culprit.description()}") }
+    text + "\n  the code may be running away, or the limit may be too tight"
+  }
+}
+
+// Says what the allocator did, and at which call.
+fn Culprit.description(self) -> Text {
+  call = @call.map(call => "{call}") else "on a copy of the heap"
+  "call {@choice.call}, {call}, {@choice.quirk.behavior}"
 }

@@ -9,6 +9,16 @@ fn ensure_blames(verdict: Verdict, call: Int, quirk: awkward.Quirk) {
   )
 }
 
+fn ensure_overruns(verdict: Verdict, failure: Str) {
+  ensure(
+    verdict is :over_limit(overrun)
+      and overrun.seed == 0
+      and overrun.failure == failure
+      and overrun.choices() == [awkward.Choice { call: 1, quirk: :dirty_contents }],
+    "expected that {failure} with junk at call 1, but the test {verdict}",
+  )
+}
+
 // Waits for a lock that it never cleared.
 fn spins(edit heap: Allocator) {
   lock = heap.allocate(8)
@@ -65,13 +75,10 @@ fn gives_no_verdict<E: Shown>(subject: concurrent fn(edit Allocator) fails E) {
 }
 
 fn main() {
-  ensure_blames(
-    check(spins, Options { limits: tasks.Limits { cpu: :total(200ms) } }),
-    1,
-    :dirty_contents,
-  )
+  timed = Options { limits: tasks.Limits { cpu: :total(200ms) } }
+  ensure_overruns(check(spins, timed), "the work used up its CPU time")
   small_memory = Options { limits: tasks.Limits { memory: 16 << 20 } }
-  ensure_blames(check(hoards, small_memory), 1, :dirty_contents)
+  ensure_overruns(check(hoards, small_memory), "the work ran out of memory")
   ensure_blames(check(trusts_a_size), 1, :dirty_contents)
   ensure_blames(check(forgets_one_of_many), 76_544, :dirty_contents)
 

@@ -313,14 +313,13 @@ const small_memory = Options { limits: tasks.Limits { memory: 1 << 20 } }
 
 test "going over a memory limit is traced to its choice like any other failure" {
   sim.allow_panics(100)
-  finding = found(
-    check((edit heap) => {
-      if heap.load(heap.allocate(8)) != 0 { _ = heap.allocate(8 << 20) }
-    }, small_memory)
-  )
+  verdict = check((edit heap) => {
+    if heap.load(heap.allocate(8)) != 0 { _ = heap.allocate(8 << 20) }
+  }, small_memory)
 
-  expect finding.failure == "the work ran out of memory"
-  expect finding.choices() == [Choice { call: 1, quirk: :dirty_contents }]
+  :over_limit(overrun) = verdict else panic("the verdict was: {verdict}")
+  expect overrun.failure == "the work ran out of memory"
+  expect overrun.choices() == [Choice { call: 1, quirk: :dirty_contents }]
 }
 
 test "going over a memory limit on the normal heap isn't blamed on a choice" {
@@ -406,5 +405,11 @@ test "however a run ends, a check gives a verdict unless it was canceled itself"
   }
 
   expect (verdict is none) == is_canceled
-  if verdict is some(given) { expect blamed(given) == [(1, :dirty_contents)] }
+  given = verdict else return
+  if mishap == :too_much_memory {
+    expect given is :over_limit(overrun)
+      and overrun.choices() == [Choice { call: 1, quirk: :dirty_contents }]
+  } else {
+    expect blamed(given) == [(1, :dirty_contents)]
+  }
 }

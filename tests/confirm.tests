@@ -1,5 +1,7 @@
 // README.md promises five runs with a finding's choices, and five without each one.
-import awkward { Allocator, check, ensure }
+import awkward { Allocator, Options, check, ensure }
+import sim
+import tasks
 
 // Which of its two blocks a run found dirty.
 type Dirt = both | first | second | neither
@@ -56,4 +58,22 @@ test "there's no finding if all five runs of one set disagree with the search" {
   flukes = List.filled_by(5, i => last - i)
   expect check((edit heap) => needs_a_clean_block(edit heap, flukes))
     == :unrepeatable("no clean block")
+}
+
+// Goes over its limit on memory just when `needs_a_clean_block` fails.
+fn check_overrun(flukes: [Int]) -> awkward.Verdict {
+  check(
+    (edit heap) => needs_a_clean_block(edit heap, flukes) catch _ { _ = heap.allocate(8 << 20) },
+    Options { limits: tasks.Limits { memory: 1 << 20 } },
+  )
+}
+
+test "an overrun's choices get the same runs, and none of those may disagree" {
+  sim.allow_panics(100)
+  expect check_overrun([]) is :over_limit(_)
+  expect Journal.runs.last_items(15)
+    == [Dirt.both, :second, :first].flat_map(dirt => List.filled(5, dirt))
+
+  fluke = 2 * Journal.runs.size - each(0..15)
+  expect check_overrun([fluke]) == :unrepeatable("the work ran out of memory")
 }

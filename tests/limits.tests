@@ -1,10 +1,27 @@
 // What a check says when a run goes over a limit on time or memory.
-import awkward { Allocator, Options, check }
+import awkward { Allocator, Choice, Options, Overrun, Verdict, check, ensure }
 import sim
 import tasks
 import ./model { Step, capacity, follow }
 
 fn with_memory(bytes: Int) -> Options { Options { limits: tasks.Limits { memory: bytes } } }
+
+const timed = Options { limits: tasks.Limits { cpu: :total(200ms) } }
+
+fn overrun_of(verdict: Verdict) -> Overrun {
+  :over_limit(overrun) = verdict else panic("the verdict was: {verdict}")
+  overrun
+}
+
+fn junk_at(calls: [Size]) -> List<Choice> {
+  calls.map(call => Choice { call, quirk: :dirty_contents })
+}
+
+fn is_fresh_block_dirty(edit heap: Allocator) -> Bool { heap.load(heap.allocate(8)) != 0 }
+
+fn spin() {
+  loop {}
+}
 
 // It keeps to the contract.
 fn resizes(edit heap: Allocator, times: Int) {
@@ -19,7 +36,7 @@ fn resizes(edit heap: Allocator, times: Int) {
 test "correct code that meets a limit on memory isn't said to assume anything" {
   sim.allow_panics(1000)
   verdict = check((edit heap) => resizes(edit heap, 2000), with_memory(64 << 10))
-  expect verdict != :passed
+  expect verdict is :over_limit(_)
   expect not "{verdict}".contains("assumes")
 }
 
@@ -41,7 +58,7 @@ test "no assumption is named, whichever limit stops the code, and wherever" {
   (resource, place) = (each(Resource.all), each(Place.all))
   verdict = check(
     (edit heap) => {
-      if heap.load(heap.allocate(8)) == 0 { return }
+      if not is_fresh_block_dirty(edit heap) { return }
       match place {
         :own_task => exhaust(resource)
         :subtask => tasks.each_index(2, _ => exhaust(resource))
@@ -51,7 +68,7 @@ test "no assumption is named, whichever limit stops the code, and wherever" {
     Options { limits: tasks.Limits { cpu: :total(50ms), memory: 1 << 20 } },
   )
 
-  expect verdict != :passed
+  expect verdict is :over_limit(_)
   expect not "{verdict}".contains("assumes")
 }
 
@@ -82,4 +99,80 @@ test "code that keeps to the contract is never blamed, whatever its limit on mem
 
 fn follow_and_free(edit heap: Allocator, steps: [Step]) {
   _ = follow(edit heap, steps + List.filled(steps.size, Step.free(0)))
+}
+
+test "the report on code that runs away has its choice, and no assumption" {
+  sim.allow_panics(100)
+  verdict = check((edit heap) => {
+    lock = heap.allocate(8)
+    while heap.load(lock) != 0 {}
+  }, timed)
+
+  expect "{verdict}" == """
+    goes over a limit with seed 0: the work used up its CPU time
+      call 1, allocate(8, alignment: 8), filled the new bytes with junk
+      the code may be running away, or the limit may be too tight
+    """
+}
+
+test "an overrun keeps the seed and the capacity, and its replay has just its choices" {
+  sim.allow_panics(100)
+  verdict = check((edit heap) => if is_fresh_block_dirty(edit heap) { exhaust(:memory) }, Options {
+    ..with_memory(1 << 20),
+    seeds: [7, 0],
+    capacity: 64,
+  })
+
+  overrun = overrun_of(verdict)
+  expect overrun.seed == 7 and overrun.capacity == 64
+  expect overrun.culprits.map(culprit => culprit.call) == [:allocate(8, 8)]
+
+  var replayed = overrun.replay(), chosen = Allocator.with_choices(7, junk_at([1]), 64)
+  steps = List.filled(8, Step.allocate(8, 3))
+  expect replayed.capacity == 64 and follow(edit replayed, steps) == follow(edit chosen, steps)
+}
+
+test "the verdict is a finding if the final choices fail, though the seed's run went over a limit" {
+  sim.allow_panics(100)
+  verdict = check((edit heap) => {
+    is_first_dirty = is_fresh_block_dirty(edit heap)
+    if is_fresh_block_dirty(edit heap) { spin() }
+    ensure(not is_first_dirty, "dirty")
+  }, timed)
+
+  expect verdict is :exposed(finding)
+    and finding.failure == "dirty"
+    and finding.choices() == junk_at([1])
+}
+
+test "the verdict is an overrun if the final choices go over a limit, though the seed's run didn't" {
+  sim.allow_panics(100)
+  verdict = check((edit heap) => {
+    is_first_dirty = is_fresh_block_dirty(edit heap)
+    ensure(not is_fresh_block_dirty(edit heap), "dirty")
+    if is_first_dirty { spin() }
+  }, timed)
+
+  expect overrun_of(verdict).failure == "the work used up its CPU time"
+  expect overrun_of(verdict).choices() == junk_at([1])
+}
+
+test "a test that always spins fails anyway" {
+  sim.allow_panics(1)
+  expect check((edit _heap) => spin(), timed) == :fails_anyway("the work used up its CPU time")
+}
+
+test "a test's own failure is a finding, even if its words are a limit's" {
+  words = each("the work ran out of memory", "the work used up its CPU time")
+  expect check((edit heap) => ensure(not is_fresh_block_dirty(edit heap), words)) is :exposed(_)
+}
+
+test "a panic in a test's own isolated call is a finding" {
+  sim.allow_panics(100)
+  verdict = check((edit heap) => {
+    is_dirty = is_fresh_block_dirty(edit heap)
+    tasks.isolated(() => if is_dirty { panic("dirty") })
+  })
+
+  expect verdict is :exposed(finding) and finding.failure == "the work panicked"
 }
