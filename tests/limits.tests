@@ -40,6 +40,16 @@ test "correct code that meets a limit on memory isn't said to assume anything" {
   expect not "{verdict}".contains("assumes")
 }
 
+test "the search doesn't list each of the many moves that fill a limit on memory" {
+  sim.allow_panics(100)
+  verdict = check((edit heap) => resizes(edit heap, 20_000), with_memory(512 << 10))
+  expect overrun_of(verdict).culprits.is_empty()
+  expect "{verdict}" == """
+    goes over a limit with seed 1: the work ran out of memory
+      the code may be running away, or the limit may be too tight
+    """
+}
+
 type Resource = memory | cpu
 
 // Never ends, unless a limit stops it.
