@@ -73,6 +73,15 @@ pub fn check<E: Shown>(
     kept_failing_on(finding.replay(), finding.failure, is_over_limit: false)
   }
 
+  // A verdict has more than three choices only if the seed's run had a failure of its own.
+  claim if succeeds {
+    match result {
+      :exposed(Finding { seed, culprits, .. }) | :over_limit(Overrun { seed, culprits, .. }) =>
+        culprits.size <= 3 or failed_within_limits(Allocator(seed, options.capacity))
+      else => true
+    }
+  }
+
   claim if succeeds {
     match result {
       :fails_anyway(failure) => failed_on(Allocator.normal(options.capacity), failure)
@@ -217,6 +226,12 @@ spec fn passed_on(heap: Allocator) -> Bool {
 
 spec fn failed_on(heap: Allocator, text: Text) -> Bool {
   any run(_, given, _) returned :failed(failure) { identical(given, heap) and failure.text == text }
+}
+
+spec fn failed_within_limits(heap: Allocator) -> Bool {
+  any run(_, given, _) returned :failed(failure) {
+    identical(given, heap) and not failure.is_over_limit
+  }
 }
 
 // Whether a verdict names choices of this seed, and the test kept failing on its replay, and kept

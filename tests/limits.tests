@@ -105,6 +105,7 @@ test "code that keeps to the contract is never blamed, whatever its limit on mem
 
   expect verdict == :passed or "{verdict}".contains("the work ran out of memory")
   expect not "{verdict}".contains("assumes")
+  if verdict is :over_limit(overrun) { expect overrun.culprits.size <= 3 }
 }
 
 fn follow_and_free(edit heap: Allocator, steps: [Step]) {
