@@ -27,6 +27,10 @@ pub type Culprit = verdict.Culprit
 // With this many repeats, a test that fails at random gets a finding once in 1,024 checks at most.
 const confirmations = 5
 
+// A limit that takes more choices than this to reach was probably filled bit by bit. Listing them
+// all could take thousands of runs, and wouldn't point at any one call.
+const max_choices_over_limit = 3
+
 pub data Options {
   // The test is run with each of these, until it fails.
   seeds: List<Int> = List.filled_by(16, seed => seed),
@@ -65,7 +69,10 @@ pub fn check<E: Shown>(
   }
 
   claim if succeeds and result is :exposed(_) | :over_limit(_) {
-    any seed in options.seeds { is_confirmed(result, seed, options.capacity) }
+    any seed in options.seeds {
+      is_confirmed(result, seed, options.capacity)
+        or is_seeds_overrun(result, seed, options.capacity)
+    }
   }
 
   // Going over a limit may be the allocator's doing, so it never shows an assumption.
@@ -103,12 +110,19 @@ pub fn check<E: Shown>(
 
   for seed in options.seeds {
     :failed(failure) = run(subject, Allocator(seed, capacity), limits) else continue
-    positions = search.isolate((end, kept) => {
+    max_choices: Size? = if failure.is_over_limit { max_choices_over_limit } else { none }
+    outcome = search.isolate(max_choices, (end, kept) => {
       run(subject, Allocator.following(Plan(seed, end, kept), capacity), limits) is :failed(_)
-    }) else return :unrepeatable(failure.text)
+    })
 
-    choices = positions.map(position => Choice.at(position))
-    return confirm(subject, seed, choices, options) else :unrepeatable(failure.text)
+    return match outcome {
+      :found(positions) => {
+        choices = positions.map(position => Choice.at(position))
+        confirm(subject, seed, choices, options) else :unrepeatable(failure.text)
+      }
+      :too_many => :over_limit(Overrun { seed, capacity, culprits: [], failure: failure.text })
+      :unrepeatable => :unrepeatable(failure.text)
+    }
   }
 
   :passed
@@ -185,6 +199,11 @@ fn confirm<E: Shown>(
   options: Options,
 ) -> Verdict? {
   claim if succeeds and result is some(given) { is_confirmed(given, seed, options.capacity) }
+  claim if succeeds
+      and result
+        is some(:exposed(Finding { culprits, .. }) | :over_limit(Overrun { culprits, .. })) {
+    culprits.size == choices.size
+  }
 
   if choices.is_empty() { return none }
   with_all = Allocator.with_choices(seed, choices, options.capacity)
@@ -248,6 +267,20 @@ spec fn is_confirmed(given: Verdict, seed: Int, capacity: Capacity) -> Bool {
       and needs_each(seed, overrun.choices(), capacity)
     else => false
   }
+}
+
+// Whether a verdict names no choices, and has the failure with which this seed's own heap went over
+// a limit.
+spec fn is_seeds_overrun(given: Verdict, seed: Int, capacity: Capacity) -> Bool {
+  given is :over_limit(overrun)
+    and overrun.seed == seed
+    and overrun.capacity == capacity
+    and overrun.culprits.is_empty()
+    and any run(_, heap, _) returned :failed(failure) {
+      identical(heap, Allocator(seed, capacity))
+        and failure.text == overrun.failure
+        and failure.is_over_limit
+    }
 }
 
 spec fn kept_failing_on(heap: Allocator, text: Text, is_over_limit: Bool) -> Bool {

@@ -6,14 +6,25 @@
 // No run gets this far, so a failure that hasn't come back by here isn't going to.
 const last_position = 1 << 48
 
-// Returns rising positions whose choices make the test fail, while it passes without any one of
-// them. Returns none if it can't make the test fail, or fail again with the same choices.
-//
+pub type Outcome =
+  // Rising positions whose choices make the test fail, while it passes without any one of them.
+  | found(List<Int>)
+  // The search came to need more choices than it was allowed.
+  | too_many
+  // It couldn't make the test fail, or fail again with the same choices.
+  | unrepeatable
+
 // `fails_with(end, kept)` runs the test with the seed's choices before `end` and those in `kept`.
 // Finding k choices among n takes about k * log2(n) runs.
-pub fn isolate<E>(fails_with: fn(Int, [Int]) -> Bool fails E) -> List<Int>? fails E {
-  claim if succeeds and result is some(kept) { was_seen_to_fail(0, kept) and needs_each(kept) }
-  claim if succeeds and result is none {
+pub fn isolate<E>(max_choices: Size? = none, fails_with: fn(Int, [Int]) -> Bool fails E) -> Outcome
+    fails E {
+  claim if succeeds and result is :found(kept) { was_seen_to_fail(0, kept) and needs_each(kept) }
+  claim if succeeds and result is :found(kept) and max_choices is some(most) { kept.size <= most }
+  claim if succeeds and result is :too_many {
+    max_choices is some(most) and was_seen_to_need_more_than(most)
+  }
+
+  claim if succeeds and result is :unrepeatable {
     (attempt(last_position) called and attempt never returned true) or was_seen_to_differ()
   }
 
@@ -21,7 +32,7 @@ pub fn isolate<E>(fails_with: fn(Int, [Int]) -> Bool fails E) -> List<Int>? fail
   while not attempt(end, [], fails_with) {
     invariant end.is_power_of_two() and end <= last_position and attempt never returned true
 
-    if end >= last_position { return none }
+    if end >= last_position { return :unrepeatable }
     end *= 2
   }
 
@@ -29,9 +40,11 @@ pub fn isolate<E>(fails_with: fn(Int, [Int]) -> Bool fails E) -> List<Int>? fail
   var kept = List<Int>()
   while end > 0 and not attempt(0, kept, fails_with) {
     invariant end >= 0 and was_seen_to_fail(end, kept)
+    invariant if max_choices is some(most) { kept.size <= most }
 
     // After a chance failure, every earlier choice would seem needed, and each would take a pass.
-    if not kept.is_empty() and not attempt(end, kept, fails_with) { return none }
+    if not kept.is_empty() and not attempt(end, kept, fails_with) { return :unrepeatable }
+    if kept.size == max_choices { return :too_many }
 
     var passing_end = 0
     while end - passing_end > 1 {
@@ -45,7 +58,7 @@ pub fn isolate<E>(fails_with: fn(Int, [Int]) -> Bool fails E) -> List<Int>? fail
     kept.insert(0, end)
   }
 
-  drop_unneeded(kept, fails_with)
+  :found(drop_unneeded(kept, fails_with))
 }
 
 // One choice can hide or reveal the effect of another, so dropping one may free any of the rest.
@@ -55,6 +68,8 @@ fn drop_unneeded<E>(take kept: List<Int>, fails_with: fn(Int, [Int]) -> Bool fai
   claim if succeeds {
     needs_each(result) and (result == old kept or was_seen_to_fail(0, result))
   }
+
+  claim if succeeds { result.size <= (old kept).size }
 
   loop {
     size_before = kept.size
@@ -90,6 +105,13 @@ spec fn was_seen_to_fail(end: Int, kept: [Int]) -> Bool {
 // Whether one run passed, and another failed, with the same choices.
 spec fn was_seen_to_differ() -> Bool {
   any attempt(end, kept) returned false { was_seen_to_fail(end, kept) }
+}
+
+// Whether the test passed with this many choices, and failed once earlier ones were added to them.
+spec fn was_seen_to_need_more_than(count: Size) -> Bool {
+  any attempt(end, kept) returned false {
+    end == 0 and kept.size == count and any later_end: Int { was_seen_to_fail(later_end, kept) }
+  }
 }
 
 spec fn needs_each(kept: [Int]) -> Bool {

@@ -13,7 +13,8 @@ fn table_fails(outcomes: Int, end: Int, kept: [Int]) -> Bool {
 test "for every test of four choices, the result fails, and passes without any one choice" {
   // The top bit says that the test fails when all four are awkward.
   for outcomes in 1 << 15..1 << 16 {
-    kept = isolate((end, listed) => table_fails(outcomes, end, listed)) else panic("nothing found")
+    outcome = isolate((end, listed) => table_fails(outcomes, end, listed))
+    :found(kept) = outcome else panic("nothing found")
     expect table_fails(outcomes, 0, kept) and kept.is_sorted()
     for dropped in kept {
       expect not table_fails(outcomes, 0, kept.filter(p => p != dropped))
@@ -23,7 +24,17 @@ test "for every test of four choices, the result fails, and passes without any o
 
 test "it finds exactly the choices that a failure needs" (positions: List<u32>) {
   needed = Set.of(positions.map(position => Int(position))).keys().sorted()
-  expect isolate((end, kept) => needed.all(position => is_awkward(position, end, kept))) == needed
+  expect isolate((end, kept) => needed.all(position => is_awkward(position, end, kept)))
+    == :found(needed)
+}
+
+test "it stops just when a failure needs more choices than it may find" {
+  (count, max_choices) = (each(0..6), each(0..6))
+  needed = List.filled_by(count, i => 100 * i + 7)
+  expect isolate(
+    max_choices,
+    (end, kept) => needed.all(position => is_awkward(position, end, kept)),
+  ) == if count <= max_choices { Outcome.found(needed) } else { :too_many }
 }
 
 test "one choice in a million takes a few dozen runs" {
@@ -33,20 +44,23 @@ test "one choice in a million takes a few dozen runs" {
     is_awkward(999_999, end, kept)
   })
 
-  expect found is some([999_999])
+  expect found is :found([999_999])
   expect runs <= 40
 }
 
 test "of several choices that each break the test, it finds the earliest" {
   found = isolate((end, kept) => [70, 12, 400].any(position => is_awkward(position, end, kept)))
-  expect found is some([12])
+  expect found is :found([12])
 }
 
-test "it gives up on a test that no longer fails" { expect isolate((_, _) => false) is none }
+test "it gives up on a test that no longer fails" {
+  expect isolate((_, _) => false) is :unrepeatable
+}
 
 test "it ends even if the test's results are random" {
   for _ in 0..200 {
-    expect (isolate((_, _) => Random.below(2) == 0) else []).is_sorted()
+    outcome = isolate((_, _) => Random.below(2) == 0)
+    expect outcome is :unrepeatable or (outcome is :found(kept) and kept.is_sorted())
   }
 }
 

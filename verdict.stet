@@ -18,6 +18,8 @@ pub data Finding { seed: Int, capacity: Capacity, culprits: List<Culprit>, failu
 
 // Choices that together send a test over a limit on time or memory, though it passes if any one of
 // them is normal. Unlike a Finding, this doesn't show that the code assumes anything.
+//
+// There are no culprits if the search stopped early. The failure is then from the seed's own heap.
 pub data Overrun { seed: Int, capacity: Capacity, culprits: List<Culprit>, failure: Text }
 
 // An awkward choice, and the call at which it was made. That's none if only a copy of the test's
@@ -37,8 +39,13 @@ pub fn Overrun.choices(self) -> List<Choice> { @culprits.map(culprit => culprit.
 
 // Returns a new allocator on which the test goes over the same limit again.
 pub fn Overrun.replay(self) -> Allocator {
-  claim result.is_new_with(@seed, @culprits.map(culprit => culprit.choice), @capacity)
+  claim if @culprits.is_empty() {
+    identical(result, Allocator(@seed, @capacity))
+  } else {
+    result.is_new_with(@seed, @culprits.map(culprit => culprit.choice), @capacity)
+  }
 
+  if @culprits.is_empty() { return Allocator(@seed, @capacity) }
   Allocator.with_choices(@seed, @choices(), @capacity)
 }
 

@@ -50,6 +50,10 @@ test "the search doesn't list each of the many moves that fill a limit on memory
     """
 }
 
+test "with the default options, the same resizes pass" {
+  expect check((edit heap) => resizes(edit heap, 20_000)) == :passed
+}
+
 type Resource = memory | cpu
 
 // Never ends, unless a limit stops it.
@@ -186,4 +190,48 @@ test "a panic in a test's own isolated call is a finding" {
   })
 
   expect verdict is :exposed(finding) and finding.failure == "the work panicked"
+}
+
+fn are_all_dirty(edit heap: Allocator, count: Size) -> Bool {
+  List.filled_by(count, _ => is_fresh_block_dirty(edit heap)).all(is_dirty => is_dirty)
+}
+
+test "an overrun that takes three choices names them" {
+  sim.allow_panics(100)
+  overrun = overrun_of(check((edit heap) => if are_all_dirty(edit heap, 3) { spin() }, timed))
+  expect overrun.seed == 0 and overrun.choices() == junk_at([1, 2, 3])
+  expect "{overrun}".lines().size == 5
+}
+
+test "an overrun that takes four choices names none, and its replay is the seed's own heap" {
+  sim.allow_panics(100)
+  overrun = overrun_of(check((edit heap) => if are_all_dirty(edit heap, 4) { spin() }, timed))
+  expect overrun.seed == 0 and overrun.culprits.is_empty()
+  expect overrun.failure == "the work used up its CPU time"
+
+  var replayed = overrun.replay(), seeded = Allocator(0)
+  steps: List<Step> = [:allocate(8, 3), :allocate(9, 0), :resize(0, 4), :free(1), :allocate(8, 3)]
+  expect follow(edit replayed, steps) == follow(edit seeded, steps)
+}
+
+test "only the seed's run decides whether the search stops at a fourth choice" {
+  sim.allow_panics(100)
+  (is_seed_over, is_search_over) = (each(false, true), each(false, true))
+
+  // The search never makes the fifth block dirty, since the first four are enough.
+  verdict = check((edit heap) => {
+    if not are_all_dirty(edit heap, 4) { return }
+    is_over = if is_fresh_block_dirty(edit heap) { is_seed_over } else { is_search_over }
+    if is_over { exhaust(:memory) }
+    ensure(false, "dirty")
+  }, with_memory(1 << 20))
+
+  if is_seed_over {
+    expect overrun_of(verdict).culprits.is_empty()
+    expect overrun_of(verdict).failure == "the work ran out of memory"
+  } else if is_search_over {
+    expect overrun_of(verdict).choices() == junk_at([1, 2, 3, 4])
+  } else {
+    expect verdict is :exposed(finding) and finding.choices() == junk_at([1, 2, 3, 4])
+  }
 }
