@@ -86,6 +86,14 @@ test "no assumption is named, whichever limit stops the code, and wherever" {
   expect not "{verdict}".contains("assumes")
 }
 
+// It keeps to the contract, and frees all of its blocks in each round.
+fn churns(edit heap: Allocator, steps: [Step], rounds: Int) {
+  for _ in 0..rounds {
+    resizes(edit heap, 2)
+    _ = follow(edit heap, steps + List.filled(steps.size, Step.free(0)))
+  }
+}
+
 type Steps = List<Step> where it.size <= 8
 type Rounds = Int where 1 <= it <= 400
 type Kibibytes = Int where 1 <= it <= 128
@@ -97,23 +105,25 @@ test "code that keeps to the contract is never blamed, whatever its limit on mem
   limit: Kibibytes,
 ) {
   sim.allow_panics(1000)
-  verdict = check(
-    (edit heap) => {
-      for _ in 0..rounds {
-        resizes(edit heap, 2)
-        follow_and_free(edit heap, steps)
-      }
-    },
-    Options { seeds: [0, seed], capacity, limits: tasks.Limits { memory: limit << 10 } },
-  )
-
+  options = Options { ..with_memory(limit << 10), seeds: [0, seed], capacity }
+  verdict = check((edit heap) => churns(edit heap, steps, rounds), options)
   expect verdict == :passed or "{verdict}".contains("the work ran out of memory")
   expect not "{verdict}".contains("assumes")
   if verdict is :over_limit(overrun) { expect overrun.culprits.size <= 3 }
 }
 
-fn follow_and_free(edit heap: Allocator, steps: [Step]) {
-  _ = follow(edit heap, steps + List.filled(steps.size, Step.free(0)))
+test "repeatable code that's right at its limit on memory isn't called unrepeatable" {
+  sim.allow_panics(1000)
+  steps: List<Step> = [
+    :allocate_zeroed(17, 0),
+    :allocate_zeroed(1, 0),
+    :resize(0, 1),
+    :allocate_zeroed(1, 0),
+    :resize(0, 0),
+    :write(0, 0, 0),
+  ]
+  options = Options { ..with_memory(1 << 10), seeds: [0, 1], capacity }
+  expect check((edit heap) => churns(edit heap, steps, 23), options) is :over_limit(_)
 }
 
 test "the report on code that runs away has its choice, and no assumption" {
