@@ -215,3 +215,16 @@ test "a block that loses and regains a byte at a power of two isn't copied each 
 
   expect allocated < 5 * size
 }
+
+fn bytes_to_copy(heap: Allocator) -> Int {
+  sim.bytes_allocated(() => {
+    var own_heap = copy heap
+    _ = own_heap.allocate(8)
+  })
+}
+
+test "a run's copy of a heap takes the same memory, however many choices are listed" (
+  choices: List<Choice>,
+) {
+  expect bytes_to_copy(Allocator.with_choices(0, choices)) == bytes_to_copy(Allocator(0))
+}

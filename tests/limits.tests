@@ -107,7 +107,7 @@ test "code that keeps to the contract is never blamed, whatever its limit on mem
   sim.allow_panics(1000)
   options = Options { ..with_memory(limit << 10), seeds: [0, seed], capacity }
   verdict = check((edit heap) => churns(edit heap, steps, rounds), options)
-  expect verdict == :passed or "{verdict}".contains("the work ran out of memory")
+  expect verdict is :passed | :over_limit(_) | :fails_anyway("the work ran out of memory")
   expect not "{verdict}".contains("assumes")
   if verdict is :over_limit(overrun) { expect overrun.culprits.size <= 3 }
 }
