@@ -31,7 +31,9 @@ pub type Plan {
   pub readonly seed: Int,
   chances: [Int; quirk_count],
   drawn_before: Int,
-  listed: Set<Int>,
+  // Runs share this, since a copy would count toward a run's limit on memory. The same choices
+  // could then pass or fail by how many of them were listed.
+  listed: Frozen<Set<Int>>,
 }
 
 pub fn Plan.new(seed: Int, drawn_before: Int, listed: [Int]) -> Plan {
@@ -42,7 +44,7 @@ pub fn Plan.new(seed: Int, drawn_before: Int, listed: [Int]) -> Plan {
     for edit chance in chances { chance = rng.below(5) }
   }
 
-  Plan { seed, chances, drawn_before, listed: Set.of(listed) }
+  Plan { seed, chances, drawn_before, listed: Frozen.of(Set.of(listed)) }
 }
 
 pub fn Plan.is_awkward(self, choice: Choice) -> Bool {
