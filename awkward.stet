@@ -65,7 +65,13 @@ pub fn check<E: Shown>(
   options: Options = Options {},
 ) -> Verdict fails Canceled uses tasks {
   claim before run(_, heap, limits) {
-    heap.capacity == options.capacity and limits == options.limits
+    heap.capacity == options.capacity and limits == tasks.Limits { ..options.limits, memory: limits.memory }
+  }
+
+  // Every run has a limit on memory, which is the caller's own if there is one.
+  claim before run(_, _, limits) {
+    is_set = options.limits.memory != Size.max_items()
+    limits.memory == if is_set { options.limits.memory } else { options.capacity + (2 << 30) }
   }
 
   claim if succeeds and result is :exposed(_) | :over_limit(_) {

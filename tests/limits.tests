@@ -245,3 +245,39 @@ test "only the seed's run decides whether the search stops at a fourth choice" {
     expect verdict is :exposed(finding) and finding.choices() == junk_at([1, 2, 3, 4])
   }
 }
+
+// Checks a test that asks for this much memory outside its heap. It's never touched, so it only
+// counts toward the limit.
+fn check_reserving(bytes: Size, options: Options) -> Verdict {
+  check(
+    (edit _heap) => {
+      var hoard = List<u8>()
+      hoard.reserve(bytes)
+    },
+    Options { ..options, seeds: [0] },
+  )
+}
+
+fn expect_memory_limit(options: Options, bytes: Int) {
+  margin = 1 << 20
+  expect check_reserving(bytes - margin, options) == :passed
+  expect check_reserving(bytes + margin, options) == :fails_anyway("the work ran out of memory")
+}
+
+test "unless one is set, a run's limit on memory is 2 GiB more than the capacity" {
+  sim.allow_panics(1)
+  room = each(0, 16 << 20, 1 << 30, 1 << 31)
+  limits =
+    each(tasks.Limits {}, tasks.Limits { cpu: :total(60s) }, tasks.Limits { stop_after_cancel: 1s })
+  expect_memory_limit(Options { capacity: room, limits }, room + (2 << 30))
+}
+
+test "a limit on memory that's set replaces that one, whether it's larger or smaller" {
+  sim.allow_panics(1)
+  bytes = each(16 << 20, 5 << 30)
+  expect_memory_limit(with_memory(bytes), bytes)
+}
+
+test "the largest Int lifts the limit on memory" {
+  expect check_reserving(5 << 30, with_memory(Int.max_value())) == :passed
+}
