@@ -31,14 +31,24 @@ const confirmations = 5
 // all could take thousands of runs, and wouldn't point at any one call.
 const max_choices_over_limit = 3
 
+// By default, a run may use this much more memory than the capacity, for the allocator's records
+// and the test's own data.
+const memory_allowance = 2 << 30
+
 pub data Options {
   // The test is run with each of these, until it fails.
   seeds: List<Int> = List.filled_by(16, seed => seed),
   capacity: Capacity = default_capacity,
   // Limits on each run. With one on CPU time, a test that loops forever gets `:over_limit`. They
   // count the allocator's own work, so leave plenty of room, or a correct test may get that too.
+  // If `memory` isn't set, it's 2 GiB more than the capacity.
   limits: tasks.Limits = tasks.Limits {},
 } where not seeds.is_empty()
+
+fn Options.limits_on_run(self) -> tasks.Limits {
+  if @limits.memory != tasks.Limits {}.memory { return @limits }
+  tasks.Limits { ..@limits, memory: @capacity + memory_allowance }
+}
 
 // A check was canceled, or the program began to shut down, before it had a verdict.
 pub data Canceled {}
@@ -65,7 +75,8 @@ pub fn check<E: Shown>(
   options: Options = Options {},
 ) -> Verdict fails Canceled uses tasks {
   claim before run(_, heap, limits) {
-    heap.capacity == options.capacity and limits == tasks.Limits { ..options.limits, memory: limits.memory }
+    heap.capacity == options.capacity
+      and limits == tasks.Limits { ..options.limits, memory: limits.memory }
   }
 
   // Every run has a limit on memory, which is the caller's own if there is one.
@@ -109,7 +120,7 @@ pub fn check<E: Shown>(
   // Code that never fails is never accused.
   claim if succeeds { (result is :passed) == run never returned :failed(_) }
 
-  (capacity, limits) = (options.capacity, options.limits)
+  (capacity, limits) = (options.capacity, options.limits_on_run())
   if run(subject, Allocator.normal(capacity), limits) is :failed(failure) {
     return :fails_anyway(failure.text)
   }
@@ -212,8 +223,9 @@ fn confirm<E: Shown>(
   }
 
   if choices.is_empty() { return none }
+  limits = options.limits_on_run()
   with_all = Allocator.with_choices(seed, choices, options.capacity)
-  :failed(failure) = try run_repeatedly(subject, with_all, options.limits) else return none
+  :failed(failure) = try run_repeatedly(subject, with_all, limits) else return none
 
   var culprits = List<Culprit>()
   for index, choice in choices {
@@ -223,7 +235,7 @@ fn confirm<E: Shown>(
     }
 
     with_others = Allocator.with_choices(seed, search.without(choices, index), options.capacity)
-    :passed(calls) = try run_repeatedly(subject, with_others, options.limits) else return none
+    :passed(calls) = try run_repeatedly(subject, with_others, limits) else return none
 
     // This run was the same as the failing one up to the choice, so it made the same call there.
     culprits.push(Culprit { choice, call: call_with(choice, calls) })

@@ -15,6 +15,17 @@ fn trusts_a_count(edit heap: Allocator, frees_each: Bool) {
   }
 }
 
+fn doubles_a_block(edit heap: Allocator) {
+  var block = heap.allocate(1)
+  for power in 1..=30 { block = heap.resize(block, 1 << power) }
+}
+
+fn allocates_and_frees(edit heap: Allocator) {
+  for _ in 0..5_000_000 { heap.free(heap.allocate(16)) }
+}
+
+fn ensure_passes(verdict: Verdict) { ensure(verdict == :passed, "a correct test {verdict}") }
+
 fn ensure_overruns(verdict: Verdict) {
   ensure(
     verdict is :over_limit(overrun)
@@ -30,4 +41,16 @@ fn main() {
 
   timed = Options { limits: tasks.Limits { cpu: :total(60s) } }
   ensure_overruns(check((edit heap) => trusts_a_count(edit heap, frees_each: true), timed))
+
+  small = Options { capacity: 16 << 20 }
+  verdict = check((edit heap) => trusts_a_count(edit heap, frees_each: false), small)
+  ensure(
+    verdict is :exposed(finding)
+      and finding.failure == "a block of 8 bytes doesn't fit in the capacity of 16777216"
+      and finding.choices() == [Choice { call: 1, quirk: :dirty_contents }],
+    "expected junk at call 1 to fill the capacity, but the test {verdict}",
+  )
+
+  ensure_passes(check(doubles_a_block))
+  ensure_passes(check(allocates_and_frees))
 }
