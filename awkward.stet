@@ -97,6 +97,10 @@ pub fn check<E: Shown>(
     kept_failing_on(finding.replay(), finding.failure, is_over_limit: false)
   }
 
+  claim if succeeds and result is :over_limit(overrun) and overrun.culprits.is_empty() {
+    search.isolate(max_choices: 3) returned :too_many
+  }
+
   // A verdict has more than three choices only if the seed's run had a failure of its own.
   claim if succeeds {
     match result {
@@ -215,11 +219,8 @@ fn confirm<E: Shown>(
   choices: [Choice],
   options: Options,
 ) -> Verdict? {
-  claim if succeeds and result is some(given) { is_confirmed(given, seed, options.capacity) }
-  claim if succeeds
-      and result
-        is some(:exposed(Finding { culprits, .. }) | :over_limit(Overrun { culprits, .. })) {
-    culprits.size == choices.size
+  claim if succeeds and result is some(given) {
+    is_confirmed(given, seed, options.capacity) and choice_count(given) == choices.size
   }
 
   if choices.is_empty() { return none }
@@ -268,6 +269,14 @@ spec fn failed_on(heap: Allocator, text: Text) -> Bool {
 spec fn failed_within_limits(heap: Allocator) -> Bool {
   any run(_, given, _) returned :failed(failure) {
     identical(given, heap) and not failure.is_over_limit
+  }
+}
+
+spec fn choice_count(given: Verdict) -> Int {
+  match given {
+    :exposed(finding) => finding.culprits.size
+    :over_limit(overrun) => overrun.culprits.size
+    else => 0
   }
 }
 

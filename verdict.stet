@@ -37,7 +37,8 @@ pub fn Finding.replay(self) -> Allocator {
 
 pub fn Overrun.choices(self) -> List<Choice> { @culprits.map(culprit => culprit.choice) }
 
-// Returns a new allocator on which the test goes over the same limit again.
+// Returns a new allocator on which the test went over its limit. It has no limits of its own, so
+// code that ran away will need some to stop it.
 pub fn Overrun.replay(self) -> Allocator {
   claim if @culprits.is_empty() {
     identical(result, Allocator(@seed, @capacity))
