@@ -56,21 +56,41 @@ Calls of `allocate`, `allocate_zeroed`, `resize` and `free` that succeed are num
 
 Seed 0 makes every choice awkward, and each other seed has its own mix. The same seed and calls give the same addresses and contents. To use a heap without `check`, call `Allocator(seed)`, `Allocator.normal()` or `Allocator.with_choices(seed, choices)`.
 
+Some habits aren't traced:
+- A request that fits is never refused, and junk is never what a freed block held. Code that only those would break passes.
+- Even on the normal heap, addresses are near 2^61 and blocks are about 4 GiB apart, and a block is only sure to be aligned to 64, or to what was asked. Code that needs narrow addresses, neighboring blocks or more alignment may get `:fails_anyway`, or be blamed on the wrong assumption.
+- A heap can be copied, and the copy numbers its calls on from there. If both get similar calls under one number, a report quotes the heap's own, which may not be the one at fault.
+
 ## The verdict
 | `check` returns | When |
 |-|-|
 | `:passed` | The test passed on the normal heap and with every seed. A habit that only some junk breaks can be missed, and more seeds make that less likely. |
 | `:exposed(finding)` | It fails with `finding.culprits` awkward, and passes if any one of them is normal. `finding.replay()` gives that heap again. |
-| `:fails_anyway(failure)` | It fails on the normal heap, as code that reads a freed block does. |
+| `:over_limit(overrun)` | The same, but its failure is going over a limit on time or memory, so no assumption is named. It may have no choices (see below). |
+| `:fails_anyway(failure)` | It fails on the normal heap, as code that reads a freed block does, or goes over a limit there. |
 | `:unrepeatable(failure)` | It gave different results for the same choices. |
 
 - A run fails if the test fails, panics, aborts its task or goes over a limit. Inside it, use `ensure` or `fail`, since an `expect` ends the whole test at once.
-- If the code may panic and you call `check` from a test, begin that test with `sim.allow_panics(1000)`.
+- If the code may panic or go over a limit, and you call `check` from a test, begin that test with `sim.allow_panics(1000)`.
 - `check(f, Options { seeds: [3], capacity: 4096 })` sets the seeds, which are otherwise 0 to 15, and the capacity.
-- Junk can send code into an endless loop. To trace that too, add `limits: tasks.Limits { cpu: :total(1s) }` to the options.
-- Leave plenty of room in a limit. It also counts the time to write junk, and about 100 bytes for each call, so a tight one can blame a choice for correct code. The capacity doesn't count those bytes, so use `memory` if junk may make the code allocate without end.
 
 A call takes about 50 ns. Finding one choice among three million calls takes about 6 seconds (bench/main.stet).
+
+## Limits on a run
+Junk can make code loop or allocate without end. The capacity doesn't stop that, since it leaves out the allocator's records, which take about 100 bytes for each call. So each run has limits too.
+- **Memory** is limited to 2 GiB more than the capacity, which makes 3 GiB by default. To raise or lower that, set your own, as in `Options { limits: tasks.Limits { memory: 8 << 30 } }`. `Int.max_value()` lifts it.
+- **Time** has no limit unless you set one, as in `tasks.Limits { cpu: :total(1s) }`. That leaves the limit on memory as it was.
+
+A limit also counts the allocator's own work, and an awkward heap does more. Nobody can tell whether that or your code used it up, so the verdict is `:over_limit`:
+```text
+goes over a limit with seed 0: the work used up its CPU time
+  call 1, allocate(8, alignment: 8), filled the new bytes with junk
+  the code may be running away, or the limit may be too tight
+```
+- Like a finding, an `Overrun` has a `seed`, a `failure`, `culprits`, `choices()` and `replay()`. A replay is only a heap, and has no limits of its own.
+- If the seed's run went over a limit and the search comes to need a fourth choice, it stops. The overrun then has that run's failure and no choices, and its replay is the seed's own heap.
+- If your test calls `tasks.isolated` itself, the limit on memory may stop just that call. Let its `StopReport` pass on to `check`. If you turn it into another failure, or hide it behind a type parameter, it counts as your test's own.
+- **`stet test` keeps the memory of each stopped run until the test ends,** and a check stops ten or more. So if the code may run away there, set a smaller limit, such as `memory: 256 << 20`. A built program gets the memory back after each run.
 
 ## What's proved and what's tested
 These are **proved** of the allocator, for every seed, size and set of choices:
@@ -84,9 +104,12 @@ These are **proved** of the allocator, for every seed, size and set of choices:
 These are **proved** of `check`, about the runs that it makes:
 - It returns `:passed` exactly when no run failed, and only after a run on the normal heap and one with each seed.
 - It returns `:fails_anyway` only if a run on the normal heap failed, and any other verdict only if one passed.
-- The search ends on choices with which a run failed, and without each of which a run passed. It gives up only if it never saw the test fail, or saw it both fail and pass with the same choices.
+- Every run is given your limits. Unless you set one on memory, that's 2 GiB more than the capacity.
+- A finding's failure never comes from a run that was counted as going over a limit, and an overrun's always does. Telling those runs from the others is only tested.
+- A verdict has more than three choices only if the seed's run failed within its limits. An overrun has none only if the seed's own heap went over a limit with that failure, and the search needed a fourth choice.
+- The search ends on choices with which a run failed, and without each of which a run passed. Apart from stopping at a fourth choice, it gives up only if it never saw the test fail, or saw it both fail and pass with the same choices.
 
-**Checked on every call, and proved to be checked:** `check` returns a finding only after the test has failed five times on `finding.replay()`, and passed five times with each one of its choices returned to normal. A test that fails at random can still get one, about once in 1,000 checks at worst.
+**Checked on every call, and proved to be checked:** `check` returns a finding, or an overrun that has choices, only after the test has failed five times on its `replay()`, and passed five times with each one of its choices returned to normal. A test that fails at random can still get one, about once in 1,000 checks at worst.
 
 The proofs about `check` stop at the test. They take each run's result as given, don't say that a check ends, and suppose that the test doesn't itself call `check`. They're made for this package's own uses of it, which differ from yours in the test and its type of failure.
 
@@ -94,10 +117,11 @@ The compiler checks that the allocator uses no clock, randomness or other input,
 
 **Only tested:**
 - that a failure, a panic, an abort, or going over a limit on time or memory fails a run, and that a check gives no verdict just when it's canceled
-- that a repeatable failure always gets a finding, and never `:unrepeatable`. The search is also tried on every possible test of four choices.
+- that the limits stop a run, and that just those stops count as going over a limit
+- that a repeatable failure always gets a finding or an overrun, and never `:unrepeatable`. The search is also tried on every possible test of four choices.
 - that the search ends soon after a test stops failing
 - which choices a seed other than 0 draws, that junk takes every value but zero, and that a seed means the same in every release
 - edits through `bytes`, other than those that `write` and `store` make
 - which `Misuse` a breach fails with, the call that a finding quotes, and the words of a report
 - the default capacity, alignment and seeds, that freed memory is given back, and that a resize costs in proportion to the bytes that it adds or drops
-- that correct code passes from end to end, against a plain model of the contract
+- that correct code passes from end to end, against a plain model of the contract, and that under a tight limit on memory it's never said to assume anything
