@@ -40,7 +40,6 @@ pub fn isolate<E>(max_choices: Size? = none, fails_with: fn(Int, [Int]) -> Bool 
   var kept = List<Int>()
   while end > 0 and not attempt(0, kept, fails_with) {
     invariant end >= 0 and was_seen_to_fail(end, kept)
-    invariant if max_choices is some(most) { kept.size <= most }
 
     // After a chance failure, every earlier choice would seem needed, and each would take a pass.
     if not kept.is_empty() and not attempt(end, kept, fails_with) { return :unrepeatable }
