@@ -1,16 +1,18 @@
 # Notes
 
 ## Open questions
-- The default limit on memory keeps a built program under 3.5 GiB, but not `stet test`. Its runner keeps the memory of each stopped task until the test ends, and a check stops about ten runs. A test with an unset count reached 11 GiB there, and the runner gave up. README.md says to set a smaller limit in such a test. Is that enough?
-- Correct code can still be blamed in two ways, since a panic and a test's own failure are ordinary failures. One is a test that turns a limit's `StopReport` into a failure of its own, as README.md describes. The other is the panic at a heap's 2^29th new address, which takes a limit on memory of over 32 GiB. Should that panic count as going over a limit?
+None.
 
 ## What must always hold
-1. Code that keeps to the contract passes unless a limit stops it, and is never said to assume anything, whatever the limits.
+1. Code that keeps to the contract passes unless a limit stops it, and is never said to assume anything, whatever the limits. With refusals, that's code which then frees its blocks, and finishes or passes the refusal on. README.md lists the exceptions.
 2. My block is aligned as I asked, overlaps no other, and keeps what I wrote until I free it, even when it moves.
 3. The same seed and calls give me the same addresses, contents and choices, in every release.
 4. If a verdict names choices, they make my test fail, and returning any one of them to normal makes it pass.
-5. A choice that's returned to normal really is normal: new memory is zero, addresses rise and never come back, and nothing moves.
+5. A choice that's returned to normal really is normal: new memory is zero, addresses rise and never come back, nothing moves and nothing is refused.
 6. A test that fails on the normal heap, or only now and then, isn't blamed on a choice.
+7. A refused request leaves every block, its address and bytes, and `bytes_in_use` as they were.
+8. If a check with refusals passes, each request that it covers was refused in a run that passed, on the normal heap and with every seed.
+9. Unless I ask for refusals, nothing is refused, and they make no difference to a verdict.
 
 ## Other rules
 - A check reports one finding, from the first seed that fails. If several choices each break the test, it favors the earliest call.
@@ -23,6 +25,6 @@
 - Every byte of a seed's junk has one bit set, whose number is the seed modulo 8. So it takes several seeds to see every value.
 - There's no limit on a run's time by default, since one could fail correct code.
 - A check that's canceled fails with `Canceled`, and gives no verdict.
-- A leak isn't a failure. A test can look at `heap.bytes_in_use`.
-- An allocator keeps a small record of each call and each new address, and panics at its 2^29th new address.
+- A leak is a failure only in a run in which a request was refused. Otherwise a test can look at `heap.bytes_in_use`.
+- A refusal is narrowed down like any other choice, in the order of its call. So if the seed's other choices turn out to break the test without it, the finding has no refusal.
 - A copy of a heap numbers its calls on from where it was copied, and gets the same choices at the same numbers. A finding quotes the call with that number on the test's own heap. If there's none, or the quirk can't affect such a call, `culprit.call` is none, and the report says "on a copy of the heap".

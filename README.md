@@ -89,7 +89,8 @@ goes over a limit with seed 0: the work used up its CPU time
 ```
 - Like a finding, an `Overrun` has a `seed`, a `failure`, `culprits`, `choices()` and `replay()`. A replay is only a heap, and has no limits of its own.
 - If the seed's run went over a limit and the search comes to need a fourth choice, it stops. The overrun then has that run's failure and no choices, and its replay is the seed's own heap.
-- If your test calls `tasks.isolated` itself, the limit on memory may stop just that call. Let its `StopReport` pass on to `check`. If you turn it into another failure, or hide it behind a type parameter, it counts as your test's own.
+- If your test calls `tasks.isolated` itself, the limit on memory may stop just that call. Let its `StopReport` pass on to `check`. If you turn it into another failure, or hide it behind a type parameter, it counts as your test's own, so correct code may be said to assume something.
+- A heap panics at its 2^29th new address, which takes a limit on memory of over 32 GiB. That counts as an ordinary panic, so correct code may be blamed for it too.
 - **`stet test` keeps the memory of each stopped run until the test ends,** and a check stops ten or more. So if the code may run away there, set a smaller limit, such as `memory: 256 << 20`. A built program gets the memory back after each run.
 
 ## What's proved and what's tested
