@@ -14,12 +14,14 @@ const normal_alignment = 64
 pub type Capacity = Int where 0 <= it <= max_size
 pub const default_capacity: Capacity = 1 << 30
 
-// A request that would take the bytes in use past the capacity. It isn't a breach of the contract.
-pub data OutOfMemory { size: Int, capacity: Capacity }
+// A request that would take the bytes in use past the capacity, or one that fit and was refused,
+// in which case `capacity` is none. It isn't a breach of the contract.
+pub data OutOfMemory { size: Int, capacity: Capacity? }
 
 OutOfMemory is Shown {
   fn text(self) -> Text {
-    "a block of {@size} bytes doesn't fit in the capacity of {@capacity}"
+    capacity = @capacity else return "a request for {@size.with_noun("byte", "bytes")} was refused"
+    "a block of {@size} bytes doesn't fit in the capacity of {capacity}"
   }
 }
 
@@ -49,7 +51,7 @@ internal fn Call.can_have(self, quirk: Quirk) -> Bool {
       :resize(old_size, size) => size > old_size
       :allocate_zeroed(_, _) | :free(_) => false
     }
-    :minimal_alignment | :falling_address | :immediate_reuse => self is not :free(_)
+    :minimal_alignment | :falling_address | :immediate_reuse | :refusal => self is not :free(_)
     :move_on_shrink => self is :resize(old_size, size) and size <= old_size
     :move_on_growth => self is :resize(old_size, size) and size > old_size
   }
@@ -63,7 +65,7 @@ pub type Allocator {
   pub readonly capacity: Capacity,
   // The total size of the live blocks.
   pub readonly bytes_in_use: Size = 0,
-  // The calls that have succeeded. Call number n is calls[n - 1].
+  // The calls that have succeeded or been refused. Call number n is calls[n - 1].
   pub readonly calls: List<Call> = [],
 }
   claim @bytes_in_use == @space.total() and @bytes_in_use <= @capacity
@@ -73,12 +75,14 @@ pub type Allocator {
   }
 
 // Returns an allocator whose awkward choices come from a seed. With seed 0, it's awkward at every
-// chance, and each other seed has its own mix.
+// chance, and each other seed has its own mix. No seed refuses a request.
 pub fn Allocator.new(seed: Int = 0, capacity: Capacity = default_capacity) -> Allocator {
   claim result.is_unused(capacity)
   claim if seed == 0 {
-    every choice: Choice { result.plan.is_awkward(choice) }
+    every choice: Choice { result.plan.is_awkward(choice) == (choice.quirk != :refusal) }
   }
+
+  claim result.never_refuses()
 
   Allocator.following(Plan(seed, Int.max_value(), []), capacity)
 }
@@ -111,10 +115,13 @@ internal fn Allocator.following(take plan: Plan, capacity: Capacity) -> Allocato
 pub fn Allocator.allocate(edit self, size: Int, alignment: Int = 8) -> Address
     fails Misuse | OutOfMemory {
   claim never panics except [out_of_addresses]
-  claim fails == not (old self).can_allocate(size, alignment)
+  claim succeeds == ((old self).can_allocate(size, alignment) and not (old self).will_refuse())
   claim if succeeds {
     @has_added(old self, result, size, alignment)
       and @has_listed(old self, :allocate(size, alignment))
+  } else if (old self).can_allocate(size, alignment) {
+    fails OutOfMemory { size: _, capacity: none }
+      and @has_only_listed(old self, :allocate(size, alignment))
   } else {
     identical(self, old self)
   }
@@ -122,9 +129,9 @@ pub fn Allocator.allocate(edit self, size: Int, alignment: Int = 8) -> Address
   claim if succeeds { @is_filled_as_chosen(result, from: 0) }
   claim if succeeds { @is_placed_as_chosen(old self, result, alignment) }
 
-  block = @new_block(size, alignment)
-  @calls.push(:allocate(size, alignment))
-  address = @place(block)
+  valid_alignment = @check_allocation(size, alignment)
+  @request(:allocate(size, alignment), size)
+  address = @place(@new_block(size, valid_alignment))
   @dirty(address, size)
   address
 }
@@ -133,10 +140,13 @@ pub fn Allocator.allocate(edit self, size: Int, alignment: Int = 8) -> Address
 pub fn Allocator.allocate_zeroed(edit self, size: Int, alignment: Int = 8) -> Address
     fails Misuse | OutOfMemory {
   claim never panics except [out_of_addresses]
-  claim fails == not (old self).can_allocate(size, alignment)
+  claim succeeds == ((old self).can_allocate(size, alignment) and not (old self).will_refuse())
   claim if succeeds {
     @has_added(old self, result, size, alignment)
       and @has_listed(old self, :allocate_zeroed(size, alignment))
+  } else if (old self).can_allocate(size, alignment) {
+    fails OutOfMemory { size: _, capacity: none }
+      and @has_only_listed(old self, :allocate_zeroed(size, alignment))
   } else {
     identical(self, old self)
   }
@@ -147,9 +157,9 @@ pub fn Allocator.allocate_zeroed(edit self, size: Int, alignment: Int = 8) -> Ad
 
   claim if succeeds { @is_placed_as_chosen(old self, result, alignment) }
 
-  block = @new_block(size, alignment)
-  @calls.push(:allocate_zeroed(size, alignment))
-  @place(block)
+  valid_alignment = @check_allocation(size, alignment)
+  @request(:allocate_zeroed(size, alignment), size)
+  @place(@new_block(size, valid_alignment))
 }
 
 // Changes a block's size, and returns its address, which may be a new one. The block keeps its
@@ -159,8 +169,18 @@ pub fn Allocator.resize(edit self, address: Address, size: Int) -> Address
   claim never panics except [out_of_addresses]
   claim succeeds
     == ((old self).block_at(address) is some(before)
-      and (old self).has_room(size, before.contents.size))
-  claim if fails { identical(self, old self) }
+      and (old self).has_room(size, before.contents.size)
+      and not (old self).will_refuse())
+  claim if fails {
+    if (old self).block_at(address) is some(before)
+        and (old self).has_room(size, before.contents.size) {
+      fails OutOfMemory { size: _, capacity: none }
+        and @has_only_listed(old self, :resize(before.contents.size, size))
+    } else {
+      identical(self, old self)
+    }
+  }
+
   claim if succeeds and (old self).block_at(address) is some(before) {
     @block_at(result) is some(after)
       and after.contents.size == size
@@ -195,7 +215,7 @@ pub fn Allocator.resize(edit self, address: Address, size: Int) -> Address
   old_size = @space.size_of(address)
   @check_room(size, replacing: old_size)
 
-  @calls.push(:resize(old_size, size))
+  @request(:resize(old_size, size), size)
   @resize_in_place(address, old_size, size)
   quirk: Quirk = if size > old_size { :move_on_growth } else { :move_on_shrink }
   if @chooses(quirk) { @move(address) } else { address }
@@ -259,10 +279,11 @@ pub fn Allocator.store(edit self, address: Address, value: Int) fails Misuse {
   @bytes(address, 8).store_le64(0, u64.wrap(value))
 }
 
-fn Allocator.new_block(self, size: Int, alignment: Int) -> Block fails Misuse | OutOfMemory {
+fn Allocator.check_allocation(self, size: Int, alignment: Int) -> Alignment
+    fails Misuse | OutOfMemory {
   valid_alignment = Alignment.of(alignment) else fail Misuse.bad_alignment(alignment)
   @check_room(size, replacing: 0)
-  Block { contents: List.filled(size, u8(0)), alignment: valid_alignment }
+  valid_alignment
 }
 
 fn Allocator.check_room(self, size: Int, replacing: Size) fails Misuse | OutOfMemory {
@@ -270,11 +291,21 @@ fn Allocator.check_room(self, size: Int, replacing: Size) fails Misuse | OutOfMe
   if size > @capacity - @bytes_in_use + replacing { fail OutOfMemory { size, capacity: @capacity } }
 }
 
+// Numbers a call that's valid and fits, and refuses it if that choice is awkward.
+fn Allocator.request(edit self, call: Call, size: Size) fails OutOfMemory {
+  @calls.push(call)
+  if @chooses(:refusal) { fail OutOfMemory { size, capacity: none } }
+}
+
 // The methods below are about the latest call in `calls`.
 
 fn Allocator.choice(self, quirk: Quirk) -> Choice { Choice { call: @calls.size, quirk } }
 
 fn Allocator.chooses(self, quirk: Quirk) -> Bool { @plan.is_awkward(@choice(quirk)) }
+
+fn Allocator.new_block(self, size: Size, alignment: Alignment) -> Block {
+  Block { contents: List.filled(size, u8(0)), alignment }
+}
 
 fn Allocator.resize_in_place(edit self, address: Address, old_size: Size, size: Size) fails Misuse {
   proved require @has_room(size, old_size)
@@ -435,6 +466,22 @@ spec fn Allocator.has_listed(self, earlier: Allocator, call: Call) -> Bool {
   @calls == earlier.calls + [call]
     and identical(@plan, earlier.plan)
     and @capacity == earlier.capacity
+}
+
+// Whether this is the earlier allocator with one more call listed, and no other change.
+spec fn Allocator.has_only_listed(self, earlier: Allocator, call: Call) -> Bool {
+  @calls == earlier.calls + [call] and identical(self, Allocator { ..earlier, calls: @calls })
+}
+
+// Whether the next call is to be refused, if it's a request.
+spec fn Allocator.will_refuse(self) -> Bool { @refuses(@calls.size + 1) }
+
+internal spec fn Allocator.refuses(self, call: Size) -> Bool {
+  @plan.is_awkward(Choice { call, quirk: :refusal })
+}
+
+internal spec fn Allocator.never_refuses(self) -> Bool {
+  every call: Size { not @refuses(call) }
 }
 
 // Whether a quirk was to be awkward at the latest call.

@@ -40,7 +40,7 @@ test "bytes can be edited in place, and copied to a range that overlaps them" {
   expect heap.bytes(block, 4) == [1, 1, 2, 3]
 }
 
-test "the capacity can be used to the last byte, and a refusal changes nothing" {
+test "the capacity can be used to the last byte, and going past it changes nothing" {
   var heap = Allocator.normal(capacity: 10)
   block = heap.allocate(6)
   expect heap.allocate(5) fails OutOfMemory { size: 5, capacity: 10 }
@@ -205,6 +205,48 @@ test "the calls that succeed are listed in order" {
   ]
 }
 
+test "a refused resize is numbered and changes nothing else, so a retry is a new call" {
+  choices = [Quirk.refusal, :move_on_growth].map(quirk => Choice { call: 2, quirk })
+  var heap = Allocator.with_choices(0, choices)
+  block = heap.allocate(8)
+  heap.store(block, 7)
+  expect failure_of(() => heap.resize(block, 16)) == "a request for 16 bytes was refused"
+  expect heap.load(block) == 7 and heap.bytes_in_use == 8
+  expect heap.calls == [:allocate(8, 8), :resize(8, 16)]
+  expect heap.resize(block, 16) == block and heap.calls.size == 3
+}
+
+fn failure_of(request: fn() -> Address fails Misuse | OutOfMemory) -> Text? {
+  _ = request() catch OutOfMemory(failure) { return "{failure}" }
+  none
+}
+
+test "a breach or a real lack of capacity comes before a refusal, and takes no number" {
+  var heap = Allocator.with_choices(0, [Choice { call: 1, quirk: :refusal }], capacity: 10)
+  expect heap.allocate(-1) fails Misuse.bad_size(-1)
+  expect heap.allocate(1, alignment: 3) fails Misuse.bad_alignment(3)
+  expect heap.resize(8, 1) fails Misuse.not_a_block(8)
+  expect heap.allocate(11) fails OutOfMemory { size: 11, capacity: 10 }
+  expect heap.calls.is_empty()
+  expect failure_of(() => heap.allocate(0)) == "a request for 0 bytes was refused"
+}
+
+test "any number of requests can be refused, even a shrink, but a free never is" {
+  choices = List.filled_by(4, i => Choice { call: i + 2, quirk: :refusal })
+  var heap = Allocator.with_choices(0, choices)
+  block = heap.allocate(8)
+  expect failure_of(() => heap.allocate_zeroed(1)) == "a request for 1 byte was refused"
+  expect failure_of(() => heap.resize(block, 8)) == "a request for 8 bytes was refused"
+  expect failure_of(() => heap.resize(block, 0)) == "a request for 0 bytes was refused"
+  heap.free(block)
+  expect heap.calls.size == 5 and heap.bytes_in_use == 0
+}
+
+test "a refused request doesn't take the memory that it asked for" {
+  var heap = awkward_at(1, :refusal)
+  expect sim.bytes_allocated(() => { _ = failure_of(() => heap.allocate(1 << 20)) }) < 1 << 10
+}
+
 test "a block that loses and regains a byte at a power of two isn't copied each time" {
   size = 1 << 16
   var heap = Allocator.normal()
@@ -219,12 +261,15 @@ test "a block that loses and regains a byte at a power of two isn't copied each 
 fn bytes_to_copy(heap: Allocator) -> Int {
   sim.bytes_allocated(() => {
     var own_heap = copy heap
-    _ = own_heap.allocate(8)
+    _ = own_heap.allocate(8) catch OutOfMemory { size: 8, capacity: none } { return }
   })
 }
 
 test "a run's copy of a heap takes the same memory, however many choices are listed" (
   choices: List<Choice>,
 ) {
-  expect bytes_to_copy(Allocator.with_choices(0, choices)) == bytes_to_copy(Allocator(0))
+  // A refused request makes no block, so it takes less.
+  is_refused = choices.has(Choice { call: 1, quirk: :refusal })
+  plain = if is_refused { awkward_at(1, :refusal) } else { Allocator(0) }
+  expect bytes_to_copy(Allocator.with_choices(0, choices)) == bytes_to_copy(plain)
 }

@@ -3,7 +3,7 @@ import random
 
 // A freedom that the contract leaves to the allocator: what it does with it, and the assumption
 // that this exposes. Where two quirks of a call each break a test, the earlier one is reported. So
-// reuse comes last, since a reused address also fails to rise.
+// reuse comes after those of an address, since a reused address also fails to rise.
 pub table Quirk     | behavior: Str                               | assumption: Str {
   dirty_contents    | "filled the new bytes with junk"            | "fresh memory is zero"
   minimal_alignment | "aligned the block no more than was asked"  | "blocks are aligned more than was asked"
@@ -11,17 +11,23 @@ pub table Quirk     | behavior: Str                               | assumption: 
   move_on_shrink    | "moved a block that didn't grow"            | "shrinking never moves a block"
   move_on_growth    | "moved a block that had room to grow"       | "a block grows in place"
   immediate_reuse   | "reused the address that was last given up" | "an old address doesn't come back"
+  refusal           | "refused a request that fit"                | "a request is never refused"
 }
 
-const quirk_count = Quirk.all.size
+// A seed draws every quirk but `refusal`. Changing this number would change what each seed means.
+const quirk_count = 6
 
 // One quirk at one call. Calls are numbered from 1.
 pub data Choice { call: Size, quirk: Quirk }
 
-// Numbers all the choices, in the order of their calls.
-pub fn Choice.position(self) -> Int { @call * quirk_count + Int(@quirk) }
+// Numbers the choices that a seed can draw from 0, in the order of their calls. Refusals are
+// numbered down from -1.
+pub fn Choice.position(self) -> Int {
+  if @quirk == :refusal { -1 - @call } else { @call * quirk_count + Int(@quirk) }
+}
 
 pub fn Choice.at(position: Int) -> Choice {
+  if position < 0 { return Choice { call: -1 - position, quirk: :refusal } }
   Choice { call: position / quirk_count, quirk: Quirk.all[position % quirk_count] }
 }
 
@@ -50,7 +56,7 @@ pub fn Plan.new(seed: Int, drawn_before: Int, listed: [Int]) -> Plan {
 pub fn Plan.is_awkward(self, choice: Choice) -> Bool {
   position = choice.position()
   if not @listed.is_empty() and @listed.has(position) { return true }
-  if position >= @drawn_before { return false }
+  if choice.quirk == :refusal or position >= @drawn_before { return false }
 
   var rng = random.stream(@seed, position)
   rng.below(4) < @chances[Int(choice.quirk)]

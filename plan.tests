@@ -2,16 +2,22 @@ fn awkward_calls(plan: Plan, quirk: Quirk) -> List<Int> {
   List.filled_by(200, i => i + 1).filter(call => plan.is_awkward(Choice { call, quirk }))
 }
 
+fn drawn_quirks() -> List<Quirk> { Quirk.all.filter(quirk => quirk != :refusal) }
+
 test "a choice is found again by its position" (choice: Choice) {
   expect Choice.at(choice.position()) == choice
 }
 
-test "seed 0 draws every choice" {
-  expect awkward_calls(Plan(0, Int.max_value(), []), each(Quirk.all)).size == 200
+test "seed 0 draws every choice but a refusal" {
+  expect awkward_calls(Plan(0, Int.max_value(), []), each(drawn_quirks())).size == 200
+}
+
+test "no seed draws a refusal" (seed: Int) {
+  expect awkward_calls(Plan(seed, Int.max_value(), []), :refusal).is_empty()
 }
 
 test "among the first 16 seeds, a quirk is drawn always, never and sometimes" {
-  quirk = each(Quirk.all)
+  quirk = each(drawn_quirks())
   counts = List.filled_by(16, seed => awkward_calls(Plan(seed, Int.max_value(), []), quirk).size)
   expect counts.has(200) and counts.has(0) and counts.any(count => 0 < count < 200)
 }

@@ -129,7 +129,7 @@ test "a copy's junk isn't blamed on a free that the test's own heap got" {
 // Has the habit that a quirk exposes, at the fourth call of a new heap.
 fn has_habit(edit heap: Allocator, quirk: Quirk) {
   earlier_calls = match quirk {
-    :dirty_contents | :minimal_alignment => 3
+    :dirty_contents | :minimal_alignment | :refusal => 3
     :move_on_shrink | :move_on_growth => 2
     :falling_address | :immediate_reuse => 1
   }
@@ -142,6 +142,7 @@ fn has_habit(edit heap: Allocator, quirk: Quirk) {
     :move_on_shrink => ignores_resize(edit heap, 8)
     :move_on_growth => ignores_resize(edit heap, 32)
     :immediate_reuse => uses_address_as_id(edit heap)
+    :refusal => _ = heap.allocate(8) catch _ { return ensure(false, "no memory") }
   }
 }
 
@@ -155,7 +156,7 @@ fn makes_a_difference(quirk: Quirk, steps: [Step]) -> Bool {
 }
 
 test "a finding quotes a call of the test's own heap just if its quirk can affect that call" {
-  quirk = each(Quirk.all)
+  quirk = each(Quirk.all.filter(quirk => quirk != :refusal))
   size = each(u8(0), 15, 16, 17)
   fourth = each(Step.allocate(size, 3), :allocate_zeroed(size, 3), :resize(0, size), :free(0))
   steps: List<Step> = [:allocate(16, 3), :allocate(8, 3), :free(1), fourth]

@@ -1,6 +1,6 @@
 import awkward { Allocator, Choice, Quirk }
 import random
-import ./model { Step, capacity, follow }
+import ./model { Step, capacity, follow, refused_calls }
 
 type EarlyCall = Size where it <= 12
 
@@ -33,7 +33,7 @@ test "the contract holds on a long walk" {
 test "any set of choices keeps the contract" (seed: Int, picks: List<(EarlyCall, Quirk)>) {
   choices = picks.map(((call, quirk)) => Choice { call, quirk })
   var heap = Allocator.with_choices(seed, choices, capacity)
-  _ = follow(edit heap, long_walk(seed)[..30])
+  _ = follow(edit heap, long_walk(seed)[..30], refused_calls(choices))
 }
 
 test "the same seed and calls give the same addresses and contents" (seed: Int, steps: List<Step>) {
@@ -72,4 +72,13 @@ test "a normal allocator never dirties, moves or reuses, and its addresses rise"
     if i % 2 == 0 { heap.free(block) }
     latest = block
   }
+}
+
+test "a refused request changes nothing, whatever other quirks its call has" (seed: Int) {
+  refused = List<Size>.filled_by(20, i => 3 * i + seed.floor_mod(3))
+  choices = List
+    .filled_by(60, call => Quirk.all.map(quirk => Choice { call, quirk }))
+    .flat_map(at_call => at_call.filter(c => c.quirk != :refusal or refused.has(c.call)))
+  var heap = Allocator.with_choices(seed, choices, capacity)
+  _ = follow(edit heap, long_walk(seed)[..60], refused)
 }

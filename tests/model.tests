@@ -1,5 +1,5 @@
 // A plain model of the contract in README.md. It's also a caller that relies on nothing else.
-import awkward { Address, Allocator, OutOfMemory }
+import awkward { Address, Allocator, Choice, OutOfMemory }
 
 // Small enough that generated steps often run out of room.
 pub const capacity = 400
@@ -20,13 +20,26 @@ data Block { address: Address, alignment: Int, bytes: List<u8?> }
 // All that a caller can see of a block.
 pub data Sighting { address: Address, bytes: List<u8> }
 
+pub fn refused_calls(choices: [Choice]) -> List<Size> {
+  choices.filter(choice => choice.quirk == :refusal).map(choice => choice.call)
+}
+
 // Takes the steps, expects the contract to hold after each, and returns all that it saw.
-pub fn follow(edit heap: Allocator, steps: [Step]) -> List<Sighting> {
+// `refused` has the numbers of the calls that the heap is to refuse, if they're requests.
+pub fn follow(edit heap: Allocator, steps: [Step], refused: [Size] = []) -> List<Sighting> {
   var blocks = List<Block>(), seen = List<Sighting>()
   for step in steps {
     wanted = bytes_after(blocks, step)
-    take_step(edit heap, edit blocks, step) catch OutOfMemory(_) { expect wanted > capacity }
-    expect wanted > capacity or heap.bytes_in_use == wanted
+    number = heap.calls.size + 1
+    is_refused = wanted <= capacity and is_request(blocks, step) and refused.has(number)
+    var has_failed = false
+    take_step(edit heap, edit blocks, step) catch OutOfMemory(_) { has_failed = true }
+    expect has_failed == (wanted > capacity or is_refused)
+    expect has_failed or heap.bytes_in_use == wanted
+    if has_failed {
+      expect heap.calls.size == if is_refused { number } else { number - 1 }
+    }
+
     expect heap.bytes_in_use == total(blocks) and total(blocks) <= capacity
 
     for i, block in blocks {
@@ -63,6 +76,14 @@ fn take_step(edit heap: Allocator, edit blocks: List<Block>, step: Step) {
       blocks[i].bytes[offset] = byte
     }
     :free(pick) => if picked(blocks, pick) is some(i) { heap.free(blocks.remove(i).address) }
+  }
+}
+
+fn is_request(blocks: [Block], step: Step) -> Bool {
+  match step {
+    :allocate(_, _) | :allocate_zeroed(_, _) => true
+    :resize(_, _) => not blocks.is_empty()
+    :write(_, _, _) | :free(_) => false
   }
 }
 
