@@ -18,6 +18,8 @@ pub const default_capacity: Capacity = 1 << 30
 // in which case `capacity` is none. It isn't a breach of the contract.
 pub data OutOfMemory { size: Int, capacity: Capacity? }
 
+fn OutOfMemory.refusal(size: Int) -> OutOfMemory { OutOfMemory { size, capacity: none } }
+
 OutOfMemory is Shown {
   fn text(self) -> Text {
     capacity = @capacity else return "a request for {@size.with_noun("byte", "bytes")} was refused"
@@ -40,6 +42,14 @@ Call is Shown {
       :resize(old_size, size) => "resize(from {old_size} to {size})"
       :free(size) => "free(a block of {size})"
     }
+  }
+}
+
+// Returns the size that a call asks for, or none if it isn't a request.
+internal fn Call.requested_size(self) -> Size? {
+  match self {
+    :allocate(size, _) | :allocate_zeroed(size, _) | :resize(_, size) => size
+    :free(_) => none
   }
 }
 
@@ -279,6 +289,16 @@ pub fn Allocator.store(edit self, address: Address, value: Int) fails Misuse {
   @bytes(address, 8).store_le64(0, u64.wrap(value))
 }
 
+internal fn Allocator.may_refuse(self) -> Bool { not @plan.refused_calls().is_empty() }
+
+// Returns the failure of each request that this heap has refused.
+internal fn Allocator.refusals(self) -> List<OutOfMemory> {
+  @plan.refused_calls().filter_map(number => {
+    call = try @calls.get(number - 1)
+    OutOfMemory.refusal(try call.requested_size())
+  })
+}
+
 fn Allocator.check_allocation(self, size: Int, alignment: Int) -> Alignment
     fails Misuse | OutOfMemory {
   valid_alignment = Alignment.of(alignment) else fail Misuse.bad_alignment(alignment)
@@ -294,7 +314,7 @@ fn Allocator.check_room(self, size: Int, replacing: Size) fails Misuse | OutOfMe
 // Numbers a call that's valid and fits, and refuses it if that choice is awkward.
 fn Allocator.request(edit self, call: Call, size: Size) fails OutOfMemory {
   @calls.push(call)
-  if @chooses(:refusal) { fail OutOfMemory { size, capacity: none } }
+  if @chooses(:refusal) { fail OutOfMemory.refusal(size) }
 }
 
 // The methods below are about the latest call in `calls`.

@@ -43,7 +43,9 @@ pub data Options {
   // count the allocator's own work, so leave plenty of room, or a correct test may get that too.
   // If `memory` isn't set, it's 2 GiB more than the capacity.
   limits: tasks.Limits = tasks.Limits {},
-} where not seeds.is_empty()
+  // How many of the test's requests to refuse on each heap, one at a time and from the first.
+  refusals: Int = 0,
+} where not seeds.is_empty() and refusals >= 0
 
 fn Options.limits_on_run(self) -> tasks.Limits {
   if @limits.memory != tasks.Limits {}.memory { return @limits }
@@ -68,8 +70,10 @@ pub fn ensure(condition: Bool, message: Str) fails Unmet {
 
 // Runs a test on a normal heap, and then on awkward ones. If one of those makes it fail, this runs
 // it again with more and more choices returned to normal, and reports the ones that it still needs.
+// If they all pass, it goes on to refuse the requests that `options.refusals` covers.
 //
-// A run fails if `subject` fails, panics, aborts its task or goes over a limit.
+// A run fails if `subject` fails, panics, aborts its task or goes over a limit. But passing on the
+// failure of a refused request isn't a failure.
 pub fn check<E: Shown>(
   subject: concurrent fn(edit Allocator) fails E | tasks.StopReport,
   options: Options = Options {},
@@ -125,8 +129,9 @@ pub fn check<E: Shown>(
   claim if succeeds { (result is :passed) == run never returned :failed(_) }
 
   (capacity, limits) = (options.capacity, options.limits_on_run())
-  if run(subject, Allocator.normal(capacity), limits) is :failed(failure) {
-    return :fails_anyway(failure.text)
+  normal_requests = match run(subject, Allocator.normal(capacity), limits) {
+    :passed(calls) => first_requests(calls, options.refusals)
+    :failed(failure) => return :fails_anyway(failure.text)
   }
 
   for seed in options.seeds {
@@ -146,7 +151,27 @@ pub fn check<E: Shown>(
     }
   }
 
+  for call in normal_requests {
+    choices = [Choice.refusal(call)]
+    heap = Allocator.with_choices(0, choices, capacity)
+    :failed(failure) = run(subject, heap, limits) else continue
+
+    // There's only one choice, so there's nothing to narrow down.
+    return confirm(subject, options.seeds[0], choices, options) else :unrepeatable(failure.text)
+  }
+
   :passed
+}
+
+// Returns the numbers of the first `count` requests among these calls.
+fn first_requests(calls: [Call], count: Int) -> List<Size> {
+  var numbers = List<Size>()
+  for index, call in calls {
+    if numbers.size >= count { break }
+    if call.requested_size() is not none { numbers.push(index + 1) }
+  }
+
+  numbers
 }
 
 type Run = passed(List<Call>) | failed(Failure)
@@ -160,13 +185,17 @@ fn run<E: Shown>(
   heap: Allocator,
   limits: tasks.Limits,
 ) -> Run {
+  may_refuse = heap.may_refuse()
   outcome = tasks.isolated(limits, () => {
     var own_heap = copy heap
     {
       // If the test has an isolated call of its own, the run's limit on memory may stop just that.
       subject(edit own_heap) catch tasks.StopReport(stop) { return Run.failed(failure_of(stop)) }
     } catch failure {
-      return Run.failed(Failure { text: "{failure}" })
+      // Only the words can show a refusal, since the failure's type may be hidden or changed.
+      text = "{failure}"
+      is_passed_on = may_refuse and own_heap.refusals().any(refusal => "{refusal}" == text)
+      if not is_passed_on { return Run.failed(Failure { text }) }
     }
 
     Run.passed(own_heap.calls)

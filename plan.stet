@@ -26,8 +26,10 @@ pub fn Choice.position(self) -> Int {
   if @quirk == :refusal { -1 - @call } else { @call * quirk_count + Int(@quirk) }
 }
 
+internal fn Choice.refusal(call: Size) -> Choice { Choice { call, quirk: :refusal } }
+
 pub fn Choice.at(position: Int) -> Choice {
-  if position < 0 { return Choice { call: -1 - position, quirk: :refusal } }
+  if position < 0 { return Choice.refusal(-1 - position) }
   Choice { call: position / quirk_count, quirk: Quirk.all[position % quirk_count] }
 }
 
@@ -60,6 +62,10 @@ pub fn Plan.is_awkward(self, choice: Choice) -> Bool {
 
   var rng = random.stream(@seed, position)
   rng.below(4) < @chances[Int(choice.quirk)]
+}
+
+pub fn Plan.refused_calls(self) -> List<Size> {
+  @listed.filter_map(position => if position < 0 { Choice.at(position).call } else { none })
 }
 
 // Returns the source of a choice's details, such as its junk. Each choice has its own, so returning
