@@ -117,6 +117,12 @@ pub fn Allocator.with_choices(
   Allocator.following(Plan(seed, 0, choices.map(choice => choice.position())), capacity)
 }
 
+// Returns a seed's own allocator, except that it refuses one call, if it's given one.
+internal fn Allocator.seeded(seed: Int, refused_call: Size?, capacity: Capacity) -> Allocator {
+  call = refused_call else return Allocator(seed, capacity)
+  Allocator.following(Plan(seed, Int.max_value(), [Choice.refusal(call).position()]), capacity)
+}
+
 internal fn Allocator.following(take plan: Plan, capacity: Capacity) -> Allocator {
   Allocator { plan, capacity }
 }

@@ -108,8 +108,11 @@ pub fn check<E: Shown>(
   // A verdict has more than three choices only if the seed's run had a failure of its own.
   claim if succeeds {
     match result {
-      :exposed(Finding { seed, culprits, .. }) | :over_limit(Overrun { seed, culprits, .. }) =>
-        culprits.size <= 3 or failed_within_limits(Allocator(seed, options.capacity))
+      :exposed(Finding { seed, culprits, .. })
+        | :over_limit(Overrun { seed, culprits, .. }) => culprits.size <= 3
+          or any refused_call: Size? {
+            failed_within_limits(Allocator.seeded(seed, refused_call, options.capacity))
+          }
       else => true
     }
   }
@@ -134,20 +137,11 @@ pub fn check<E: Shown>(
     :failed(failure) => return :fails_anyway(failure.text)
   }
 
+  var seeds_requests = List<List<Size>>()
   for seed in options.seeds {
-    :failed(failure) = run(subject, Allocator(seed, capacity), limits) else continue
-    max_choices: Size? = if failure.is_over_limit { max_choices_over_limit } else { none }
-    outcome = search.isolate(max_choices, (end, kept) => {
-      run(subject, Allocator.following(Plan(seed, end, kept), capacity), limits) is :failed(_)
-    })
-
-    return match outcome {
-      :found(positions) => {
-        choices = positions.map(position => Choice.at(position))
-        confirm(subject, seed, choices, options) else :unrepeatable(failure.text)
-      }
-      :too_many => :over_limit(Overrun { seed, capacity, culprits: [], failure: failure.text })
-      :unrepeatable => :unrepeatable(failure.text)
+    match run(subject, Allocator(seed, capacity), limits) {
+      :passed(calls) => seeds_requests.push(first_requests(calls, options.refusals))
+      :failed(failure) => return narrow_down(subject, seed, none, failure, options)
     }
   }
 
@@ -160,7 +154,40 @@ pub fn check<E: Shown>(
     return confirm(subject, options.seeds[0], choices, options) else :unrepeatable(failure.text)
   }
 
+  for index, seed in options.seeds {
+    for call in seeds_requests[index] {
+      :failed(failure) = run(subject, Allocator.seeded(seed, call, capacity), limits) else continue
+      return narrow_down(subject, seed, call, failure, options)
+    }
+  }
+
   :passed
+}
+
+// Returns the verdict on a failure on a seed's own heap, which may have had one call refused.
+fn narrow_down<E: Shown>(
+  subject: concurrent fn(edit Allocator) fails E | tasks.StopReport,
+  seed: Int,
+  refused_call: Size?,
+  failure: Failure,
+  options: Options,
+) -> Verdict {
+  (capacity, limits) = (options.capacity, options.limits_on_run())
+  max_choices: Size? = if failure.is_over_limit { max_choices_over_limit } else { none }
+  outcome = search.isolate(max_choices, (end, kept) => {
+    heap = Allocator.following(Plan.searched(seed, refused_call, end, kept), capacity)
+    run(subject, heap, limits) is :failed(_)
+  })
+
+  match outcome {
+    :found(positions) => {
+      choices = positions.map(position => Choice.searched(position, refused_call))
+      confirm(subject, seed, choices, options) else :unrepeatable(failure.text)
+    }
+    :too_many =>
+      :over_limit(Overrun { seed, capacity, culprits: [], failure: failure.text, refused_call })
+    :unrepeatable => :unrepeatable(failure.text)
+  }
 }
 
 // Returns the numbers of the first `count` requests among these calls.
@@ -326,14 +353,14 @@ spec fn is_confirmed(given: Verdict, seed: Int, capacity: Capacity) -> Bool {
 }
 
 // Whether a verdict names no choices, and has the failure with which this seed's own heap went over
-// a limit.
+// a limit, along with that run's refusal.
 spec fn is_seeds_overrun(given: Verdict, seed: Int, capacity: Capacity) -> Bool {
   given is :over_limit(overrun)
     and overrun.seed == seed
     and overrun.capacity == capacity
     and overrun.culprits.is_empty()
     and any run(_, heap, _) returned :failed(failure) {
-      identical(heap, Allocator(seed, capacity))
+      identical(heap, Allocator.seeded(seed, overrun.refused_call, capacity))
         and failure.text == overrun.failure
         and failure.is_over_limit
     }

@@ -33,6 +33,14 @@ pub fn Choice.at(position: Int) -> Choice {
   Choice { call: position / quirk_count, quirk: Quirk.all[position % quirk_count] }
 }
 
+// Returns the choice that a search knows by this position, which is never negative. The other
+// quirks of a refused call make no difference, so its refusal takes the place of the first.
+internal fn Choice.searched(position: Int, refused_call: Size?) -> Choice {
+  choice = Choice.at(position)
+  is_refusal = choice.call == refused_call and position % quirk_count == 0
+  if is_refusal { Choice.refusal(choice.call) } else { choice }
+}
+
 // A choice is awkward if it's listed, or if it comes before `drawn_before` and the seed draws it.
 // `chances` has each quirk's chance of being drawn, in quarters.
 pub type Plan {
@@ -53,6 +61,17 @@ pub fn Plan.new(seed: Int, drawn_before: Int, listed: [Int]) -> Plan {
   }
 
   Plan { seed, chances, drawn_before, listed: Frozen.of(Set.of(listed)) }
+}
+
+// Returns the plan of a run in a search. Of a seed's choices and a refusal, it has those before
+// `end` and those in `kept`.
+pub fn Plan.searched(seed: Int, refused_call: Size?, end: Int, kept: [Int]) -> Plan {
+  var listed = kept.map(position => Choice.searched(position, refused_call).position())
+  if refused_call is some(call) and call * quirk_count < end {
+    listed.push(Choice.refusal(call).position())
+  }
+
+  Plan(seed, end, listed)
 }
 
 pub fn Plan.is_awkward(self, choice: Choice) -> Bool {

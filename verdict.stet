@@ -19,8 +19,15 @@ pub data Finding { seed: Int, capacity: Capacity, culprits: List<Culprit>, failu
 // Choices that together send a test over a limit on time or memory, though it passes if any one of
 // them is normal. Unlike a Finding, this doesn't show that the code assumes anything.
 //
-// There are no culprits if the search stopped early. The failure is then from the seed's own heap.
-pub data Overrun { seed: Int, capacity: Capacity, culprits: List<Culprit>, failure: Text }
+// There are no culprits if the search stopped early. The failure is then from the seed's own heap,
+// with `refused_call` refused if there is one.
+pub data Overrun {
+  seed: Int,
+  capacity: Capacity,
+  culprits: List<Culprit>,
+  failure: Text,
+  refused_call: Size? = none,
+}
 
 // An awkward choice, and the call at which it was made. That's none if only a copy of the test's
 // heap got such a call, since a copy lists its calls for itself.
@@ -41,12 +48,12 @@ pub fn Overrun.choices(self) -> List<Choice> { @culprits.map(culprit => culprit.
 // code that ran away will need some to stop it.
 pub fn Overrun.replay(self) -> Allocator {
   claim if @culprits.is_empty() {
-    identical(result, Allocator(@seed, @capacity))
+    identical(result, Allocator.seeded(@seed, @refused_call, @capacity))
   } else {
     result.is_new_with(@seed, @culprits.map(culprit => culprit.choice), @capacity)
   }
 
-  if @culprits.is_empty() { return Allocator(@seed, @capacity) }
+  if @culprits.is_empty() { return Allocator.seeded(@seed, @refused_call, @capacity) }
   Allocator.with_choices(@seed, @choices(), @capacity)
 }
 

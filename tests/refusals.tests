@@ -1,5 +1,5 @@
 // What a check does when it's asked to refuse requests.
-import awkward { Address, Allocator, Choice, Options, OutOfMemory, Quirk, Verdict, check, ensure }
+import awkward { Allocator, Choice, Misuse, Options, OutOfMemory, Verdict, check, ensure }
 import runtime
 import sim
 import tasks
@@ -119,4 +119,164 @@ test "a refusal's words are an ordinary failure if nothing was refused" {
 
   verdict = check((edit heap) => ensure(heap.load(heap.allocate(8)) == 0, words), refusing)
   expect is_exposed(verdict, words, [Choice { call: 1, quirk: :dirty_contents }])
+}
+
+fn junk_at(call: Size) -> Choice { Choice { call, quirk: :dirty_contents } }
+
+// If there's no room for the child, it frees whichever child the node already has.
+fn links_a_child(edit heap: Allocator, is_zeroed: Bool) {
+  node = if is_zeroed { heap.allocate_zeroed(8) } else { heap.allocate(8) }
+  child = heap.allocate(8) catch OutOfMemory(refusal) {
+    if heap.load(node) != 0 { heap.free(heap.load(node)) }
+    heap.free(node)
+    fail refusal
+  }
+
+  heap.store(node, child)
+  heap.free(child)
+  heap.free(node)
+}
+
+test "a finding can have both junk and a refusal" {
+  verdict = check((edit heap) => links_a_child(edit heap, is_zeroed: false), refusing)
+  :exposed(finding) = verdict else panic("the verdict was: {verdict}")
+  expect finding.seed == 0 and finding.choices() == [junk_at(1), refusal_at(2)]
+
+  var replayed = finding.replay()
+  expect links_a_child(edit replayed, is_zeroed: false) fails Misuse.not_a_block(_)
+  expect check((edit heap) => links_a_child(edit heap, is_zeroed: true), refusing) == :passed
+}
+
+// Returns whether a new block was dirty, or none if it was refused. It takes two calls unless it
+// is.
+fn probe(edit heap: Allocator) -> Bool? {
+  block = heap.allocate(8) catch OutOfMemory(_) { return none }
+  is_dirty = heap.load(block) != 0
+  heap.free(block)
+  is_dirty
+}
+
+test "a refusal is listed in the order of its call" {
+  verdict = check((edit heap) => {
+    probes = List.filled_by(3, _ => probe(edit heap))
+    ensure(probes != [true, none, true], "all three")
+  }, refusing)
+
+  expect is_exposed(verdict, "all three", [junk_at(1), refusal_at(3), junk_at(4)])
+}
+
+test "a refusal that the failure doesn't need is dropped" {
+  verdict = check(
+    (edit heap) => {
+      (first, second) = (probe(edit heap), probe(edit heap))
+      ensure(first != true or second == true, "only the first is dirty")
+    },
+    Options { ..refusing, seeds: [0] },
+  )
+
+  expect is_exposed(verdict, "only the first is dirty", [junk_at(1)])
+}
+
+test "the normal heap comes before the seeds, whichever has the earlier request" {
+  verdict = check((edit heap) => {
+    probes = List.filled_by(3, _ => probe(edit heap))
+    ensure(probes != [true, none, true] and probes[2] is not none, "refused")
+  }, refusing)
+
+  expect is_exposed(verdict, "refused", [refusal_at(5)])
+}
+
+// Uses up its memory if the first `count` blocks are dirty, and the next one is refused.
+fn hoards_after(edit heap: Allocator, count: Size) {
+  probes = List.filled_by(count, _ => probe(edit heap))
+  if probe(edit heap) is none and probes.all(is_dirty => is_dirty == true) {
+    _ = heap.allocate(8 << 20)
+  }
+}
+
+const small_memory = Options { ..refusing, limits: tasks.Limits { memory: 1 << 20 } }
+
+test "an overrun names a refusal and two other choices" {
+  sim.allow_panics(100)
+  verdict = check((edit heap) => hoards_after(edit heap, 2), small_memory)
+  expect verdict is :over_limit(overrun)
+    and overrun.choices() == [junk_at(1), junk_at(3), refusal_at(5)]
+}
+
+test "an overrun that takes a refusal and three more names none, and its replay has the refusal" {
+  sim.allow_panics(100)
+  verdict = check((edit heap) => hoards_after(edit heap, 3), small_memory)
+  :over_limit(overrun) = verdict else panic("the verdict was: {verdict}")
+  expect overrun.seed == 0 and overrun.culprits.is_empty()
+  expect overrun.failure == "the work ran out of memory"
+
+  var replayed = overrun.replay()
+  expect List.filled_by(6, _ => probe(edit replayed)) == [true, true, true, none, true, true]
+}
+
+port Journal {
+  // Returns the run's number, from 1.
+  record(probes: [Bool?]) -> Int
+}
+
+shared type FakeJournal { runs: List<List<Bool?>> = [] }
+
+FakeJournal is Journal {
+  fn record(edit self, probes: [Bool?]) -> Int {
+    @runs.push(probes)
+    @runs.size
+  }
+}
+
+// Makes one more request if its first block is dirty.
+fn probes_by_junk(edit heap: Allocator) -> List<Bool?> {
+  first = probe(edit heap)
+  [first] + List.filled_by(if first == true { 2 } else { 1 }, _ => probe(edit heap))
+}
+
+test "each heap's own requests are refused in order, one in each run"
+    with Journal = FakeJournal {} {
+  options = Options { ..refusing, seeds: [0] }
+  expect check((edit heap) => { _ = Journal.record(probes_by_junk(edit heap)) }, options) == :passed
+  expect Journal.runs == [
+    [false, false],
+    [true, true, true],
+    [none, false],
+    [false, none],
+    [none, true],
+    [true, none, true],
+    [true, true, none],
+  ]
+}
+
+test "every seed gets its refusals, and the first that fails is reported" {
+  // Only some seeds leave one block clean and the next one dirty, and 0 isn't one of them.
+  seeds = List.filled_by(16, i => (16 - i) % 16)
+  first_seed = seeds.first_where(seed => {
+    var heap = Allocator(seed)
+    List.filled_by(2, _ => probe(edit heap)) == [false, true]
+  })
+
+  verdict = check(
+    (edit heap) => {
+      ensure(List.filled_by(3, _ => probe(edit heap)) != [false, true, none], "mixed")
+    },
+    Options { ..refusing, seeds },
+  )
+
+  expect verdict is :exposed(finding) and finding.seed == first_seed and finding.seed != seeds[0]
+  expect is_exposed(verdict, "mixed", [junk_at(3), refusal_at(5)])
+}
+
+test "a test that fails just once after a refusal isn't blamed on it"
+    with Journal = FakeJournal {} {
+  fluke = each(3..=7)
+  verdict = check(
+    (edit heap) => {
+      ensure(Journal.record(probes_by_junk(edit heap)) != fluke, "flaky")
+    },
+    Options { ..refusing, seeds: [0] },
+  )
+
+  expect verdict == :unrepeatable("flaky")
 }
