@@ -305,6 +305,9 @@ internal fn Allocator.refusals(self) -> List<OutOfMemory> {
   })
 }
 
+// Returns the number of the call that allocated the oldest live block.
+internal fn Allocator.oldest_block(self) -> Size? { @space.earliest_origin() }
+
 fn Allocator.check_allocation(self, size: Int, alignment: Int) -> Alignment
     fails Misuse | OutOfMemory {
   valid_alignment = Alignment.of(alignment) else fail Misuse.bad_alignment(alignment)
@@ -330,7 +333,7 @@ fn Allocator.choice(self, quirk: Quirk) -> Choice { Choice { call: @calls.size, 
 fn Allocator.chooses(self, quirk: Quirk) -> Bool { @plan.is_awkward(@choice(quirk)) }
 
 fn Allocator.new_block(self, size: Size, alignment: Alignment) -> Block {
-  Block { contents: List.filled(size, u8(0)), alignment }
+  Block { contents: List.filled(size, u8(0)), alignment, origin: @calls.size }
 }
 
 fn Allocator.resize_in_place(edit self, address: Address, old_size: Size, size: Size) fails Misuse {
@@ -459,6 +462,7 @@ spec fn Allocator.has_added(
     and @block_at(address) is some(block)
     and block.contents.size == size
     and block.alignment == alignment
+    and block.origin == @calls.size
     and @space.agrees_except_at(earlier.space, address)
     and @bytes_in_use == earlier.bytes_in_use + size
     and @vacated == earlier.vacated_apart_from(address)
@@ -546,6 +550,7 @@ spec fn Allocator.has_written(self, earlier: Allocator, address: Address, bytes:
       if earlier.block_at(start) is some(before) and is_inside(at, bytes.size, before) {
         @block_at(start) is some(after)
           and after.alignment == before.alignment
+          and after.origin == before.origin
           and after.contents == before.contents[..at] + bytes + before.contents[at + bytes.size..]
       } else {
         @block_at(start) == earlier.block_at(start)

@@ -73,18 +73,19 @@ pub fn ensure(condition: Bool, message: Str) fails Unmet {
 // If they all pass, it goes on to refuse the requests that `options.refusals` covers.
 //
 // A run fails if `subject` fails, panics, aborts its task or goes over a limit. But passing on the
-// failure of a refused request isn't a failure.
+// failure of a refused request isn't a failure. Leaving a block live after one is, unless the test
+// also leaves one when nothing is refused.
 pub fn check<E: Shown>(
   subject: concurrent fn(edit Allocator) fails E | tasks.StopReport,
   options: Options = Options {},
 ) -> Verdict fails Canceled uses tasks {
-  claim before run(_, heap, limits) {
+  claim before run(_, heap, limits, _) {
     heap.capacity == options.capacity
       and limits == tasks.Limits { ..options.limits, memory: limits.memory }
   }
 
   // Every run has a limit on memory, which is the caller's own if there is one.
-  claim before run(_, _, limits) {
+  claim before run(_, _, limits, _) {
     is_set = options.limits.memory != Size.max_items()
     limits.memory == if is_set { options.limits.memory } else { options.capacity + (2 << 30) }
   }
@@ -132,62 +133,52 @@ pub fn check<E: Shown>(
   claim if succeeds { (result is :passed) == run never returned :failed(_) }
 
   (capacity, limits) = (options.capacity, options.limits_on_run())
-  normal_requests = match run(subject, Allocator.normal(capacity), limits) {
-    :passed(calls) => first_requests(calls, options.refusals)
+  normal = match run(subject, Allocator.normal(capacity), limits, judges_leaks: false) {
+    :passed(calls) => Survey.of(calls, options.refusals)
     :failed(failure) => return :fails_anyway(failure.text)
   }
 
-  var seeds_requests = List<List<Size>>()
+  var seeded = List<Survey>()
   for seed in options.seeds {
-    match run(subject, Allocator(seed, capacity), limits) {
-      :passed(calls) => seeds_requests.push(first_requests(calls, options.refusals))
-      :failed(failure) => return narrow_down(subject, seed, none, failure, options)
+    match run(subject, Allocator(seed, capacity), limits, judges_leaks: false) {
+      :passed(calls) => seeded.push(Survey.of(calls, options.refusals))
+      :failed(failure) =>
+        return narrow_down(subject, seed, none, failure, options, judges_leaks: false)
     }
   }
 
-  for call in normal_requests {
+  // Some tests never clean up, and a refusal isn't to blame for that.
+  judges_leaks = normal.cleans_up and seeded.all(survey => survey.cleans_up)
+  for call in normal.requests {
     choices = [Choice.refusal(call)]
     heap = Allocator.with_choices(0, choices, capacity)
-    :failed(failure) = run(subject, heap, limits) else continue
+    :failed(failure) = run(subject, heap, limits, judges_leaks) else continue
 
     // There's only one choice, so there's nothing to narrow down.
-    return confirm(subject, options.seeds[0], choices, options) else :unrepeatable(failure.text)
+    confirmed = confirm(subject, options.seeds[0], choices, options, judges_leaks)
+    return confirmed else :unrepeatable(failure.text)
   }
 
   for index, seed in options.seeds {
-    for call in seeds_requests[index] {
-      :failed(failure) = run(subject, Allocator.seeded(seed, call, capacity), limits) else continue
-      return narrow_down(subject, seed, call, failure, options)
+    for call in seeded[index].requests {
+      heap = Allocator.seeded(seed, call, capacity)
+      :failed(failure) = run(subject, heap, limits, judges_leaks) else continue
+      return narrow_down(subject, seed, call, failure, options, judges_leaks)
     }
   }
 
   :passed
 }
 
-// Returns the verdict on a failure on a seed's own heap, which may have had one call refused.
-fn narrow_down<E: Shown>(
-  subject: concurrent fn(edit Allocator) fails E | tasks.StopReport,
-  seed: Int,
-  refused_call: Size?,
-  failure: Failure,
-  options: Options,
-) -> Verdict {
-  (capacity, limits) = (options.capacity, options.limits_on_run())
-  max_choices: Size? = if failure.is_over_limit { max_choices_over_limit } else { none }
-  outcome = search.isolate(max_choices, (end, kept) => {
-    heap = Allocator.following(Plan.searched(seed, refused_call, end, kept), capacity)
-    run(subject, heap, limits) is :failed(_)
-  })
+// What a run with nothing refused shows: the numbers of the requests to refuse on its heap, and
+// whether the test frees all of its blocks there.
+data Survey { requests: List<Size> = [], cleans_up: Bool = false }
 
-  match outcome {
-    :found(positions) => {
-      choices = positions.map(position => Choice.searched(position, refused_call))
-      confirm(subject, seed, choices, options) else :unrepeatable(failure.text)
-    }
-    :too_many =>
-      :over_limit(Overrun { seed, capacity, culprits: [], failure: failure.text, refused_call })
-    :unrepeatable => :unrepeatable(failure.text)
-  }
+fn Survey.of(calls: [Call], refusals: Int) -> Survey {
+  if refusals == 0 { return Survey {} }
+  allocated = calls.count(call => call is :allocate(_, _) | :allocate_zeroed(_, _))
+  freed = calls.count(call => call is :free(_))
+  Survey { requests: first_requests(calls, refusals), cleans_up: freed == allocated }
 }
 
 // Returns the numbers of the first `count` requests among these calls.
@@ -201,16 +192,44 @@ fn first_requests(calls: [Call], count: Int) -> List<Size> {
   numbers
 }
 
+// Returns the verdict on a failure on a seed's own heap, which may have had one call refused.
+fn narrow_down<E: Shown>(
+  subject: concurrent fn(edit Allocator) fails E | tasks.StopReport,
+  seed: Int,
+  refused_call: Size?,
+  failure: Failure,
+  options: Options,
+  judges_leaks: Bool,
+) -> Verdict {
+  (capacity, limits) = (options.capacity, options.limits_on_run())
+  max_choices: Size? = if failure.is_over_limit { max_choices_over_limit } else { none }
+  outcome = search.isolate(max_choices, (end, kept) => {
+    heap = Allocator.following(Plan.searched(seed, refused_call, end, kept), capacity)
+    run(subject, heap, limits, judges_leaks) is :failed(_)
+  })
+
+  match outcome {
+    :found(positions) => {
+      choices = positions.map(position => Choice.searched(position, refused_call))
+      confirm(subject, seed, choices, options, judges_leaks) else :unrepeatable(failure.text)
+    }
+    :too_many =>
+      :over_limit(Overrun { seed, capacity, culprits: [], failure: failure.text, refused_call })
+    :unrepeatable => :unrepeatable(failure.text)
+  }
+}
+
 type Run = passed(List<Call>) | failed(Failure)
 
 // The text can't show whether a limit was the cause, since a test may fail with any words.
 data Failure { text: Text, is_over_limit: Bool = false }
 
-// Runs the test on a copy of a heap.
+// Runs the test on a copy of a heap. A leak can only fail it if a request was refused.
 fn run<E: Shown>(
   subject: concurrent fn(edit Allocator) fails E | tasks.StopReport,
   heap: Allocator,
   limits: tasks.Limits,
+  judges_leaks: Bool,
 ) -> Run {
   may_refuse = heap.may_refuse()
   outcome = tasks.isolated(limits, () => {
@@ -223,6 +242,12 @@ fn run<E: Shown>(
       text = "{failure}"
       is_passed_on = may_refuse and own_heap.refusals().any(refusal => "{refusal}" == text)
       if not is_passed_on { return Run.failed(Failure { text }) }
+    }
+
+    if judges_leaks
+        and not own_heap.refusals().is_empty()
+        and own_heap.oldest_block() is some(call) {
+      return Run.failed(Failure { text: "the block from call {call} is never freed" })
     }
 
     Run.passed(own_heap.calls)
@@ -252,17 +277,20 @@ fn run_repeatedly<E: Shown>(
   subject: concurrent fn(edit Allocator) fails E | tasks.StopReport,
   heap: Allocator,
   limits: tasks.Limits,
+  judges_leaks: Bool,
 ) -> Run? {
-  claim before run(_, given, _) { identical(given, heap) }
+  claim before run(_, given, _, _) { identical(given, heap) }
   claim if succeeds {
     (result is none) == (run returned :passed(_) and run returned :failed(_))
   }
 
   claim if succeeds and result is some(outcome) { run.calls.size == 5 and run returned outcome }
 
-  first = run(subject, heap, limits)
+  first = run(subject, heap, limits, judges_leaks)
   for _ in 1..confirmations {
-    if (run(subject, heap, limits) is :failed(_)) != (first is :failed(_)) { return none }
+    if (run(subject, heap, limits, judges_leaks) is :failed(_)) != (first is :failed(_)) {
+      return none
+    }
   }
 
   first
@@ -274,6 +302,7 @@ fn confirm<E: Shown>(
   seed: Int,
   choices: [Choice],
   options: Options,
+  judges_leaks: Bool,
 ) -> Verdict? {
   claim if succeeds and result is some(given) {
     is_confirmed(given, seed, options.capacity) and choice_count(given) == choices.size
@@ -282,7 +311,7 @@ fn confirm<E: Shown>(
   if choices.is_empty() { return none }
   limits = options.limits_on_run()
   with_all = Allocator.with_choices(seed, choices, options.capacity)
-  :failed(failure) = try run_repeatedly(subject, with_all, limits) else return none
+  :failed(failure) = try run_repeatedly(subject, with_all, limits, judges_leaks) else return none
 
   var culprits = List<Culprit>()
   for index, choice in choices {
@@ -292,7 +321,7 @@ fn confirm<E: Shown>(
     }
 
     with_others = Allocator.with_choices(seed, search.without(choices, index), options.capacity)
-    :passed(calls) = try run_repeatedly(subject, with_others, limits) else return none
+    :passed(calls) = try run_repeatedly(subject, with_others, limits, judges_leaks) else return none
 
     // This run was the same as the failing one up to the choice, so it made the same call there.
     culprits.push(Culprit { choice, call: call_with(choice, calls) })
@@ -315,15 +344,17 @@ fn call_with(choice: Choice, calls: [Call]) -> Call? {
 // The definitions below are only for claims.
 
 spec fn passed_on(heap: Allocator) -> Bool {
-  any run(_, given, _) returned :passed(_) { identical(given, heap) }
+  any run(_, given, _, _) returned :passed(_) { identical(given, heap) }
 }
 
 spec fn failed_on(heap: Allocator, text: Text) -> Bool {
-  any run(_, given, _) returned :failed(failure) { identical(given, heap) and failure.text == text }
+  any run(_, given, _, _) returned :failed(failure) {
+    identical(given, heap) and failure.text == text
+  }
 }
 
 spec fn failed_within_limits(heap: Allocator) -> Bool {
-  any run(_, given, _) returned :failed(failure) {
+  any run(_, given, _, _) returned :failed(failure) {
     identical(given, heap) and not failure.is_over_limit
   }
 }
@@ -359,7 +390,7 @@ spec fn is_seeds_overrun(given: Verdict, seed: Int, capacity: Capacity) -> Bool 
     and overrun.seed == seed
     and overrun.capacity == capacity
     and overrun.culprits.is_empty()
-    and any run(_, heap, _) returned :failed(failure) {
+    and any run(_, heap, _, _) returned :failed(failure) {
       identical(heap, Allocator.seeded(seed, overrun.refused_call, capacity))
         and failure.text == overrun.failure
         and failure.is_over_limit
@@ -367,7 +398,7 @@ spec fn is_seeds_overrun(given: Verdict, seed: Int, capacity: Capacity) -> Bool 
 }
 
 spec fn kept_failing_on(heap: Allocator, text: Text, is_over_limit: Bool) -> Bool {
-  any run_repeatedly(_, given, _) returned some(:failed(failure)) {
+  any run_repeatedly(_, given, _, _) returned some(:failed(failure)) {
     identical(given, heap) and failure.text == text and failure.is_over_limit == is_over_limit
   }
 }
@@ -378,7 +409,7 @@ spec fn needs_each(seed: Int, choices: [Choice], capacity: Capacity) -> Bool {
 }
 
 spec fn kept_passing_with(seed: Int, choices: [Choice], capacity: Capacity) -> Bool {
-  any run_repeatedly(_, given, _) returned some(:passed(_)) {
+  any run_repeatedly(_, given, _, _) returned some(:passed(_)) {
     given.is_new_with(seed, choices, capacity)
   }
 }

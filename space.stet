@@ -17,7 +17,7 @@ pub const max_size = 1 << 31
 
 pub type Address = Int
 pub type Offset = Int where 0 <= it < offset_limit
-pub type Alignment = Int where 1 <= it <= offset_limit / 2 and it.is_power_of_two()
+pub type Alignment = u32 where 1 <= it <= offset_limit / 2 and it.is_power_of_two()
 pub type Direction = up | down
 
 // A breach of the contract by the allocator's caller.
@@ -48,8 +48,9 @@ Misuse is Shown {
 pub fn hex(address: Address) -> Text { "0x{u64.wrap(address).hex(1)}" }
 
 // What a block takes with it when it moves. `peak_size` is the most that it has been shrunk from
-// since it last gave real memory back.
-pub data Block { contents: List<u8>, alignment: Alignment, peak_size: Size = 0 }
+// since it last gave real memory back, and `origin` is the number of the call that allocated it.
+// The two narrow fields keep a slot small, since slots count toward a run's limit on memory.
+pub data Block { contents: List<u8>, alignment: Alignment, peak_size: u32 = 0, origin: Size = 0 }
   where contents.size <= max_size
 
 // A slot remembers a block that has left it, so that a stale address can be told from a wild one.
@@ -134,7 +135,7 @@ pub fn Space.set_size(edit self, address: Address, size: Size) fails Misuse {
 // Giving real memory back copies the block, so that waits until it has lost half of its bytes.
 // It isn't worth doing for a block that never took more than its slot's own 64 bytes.
 fn Block.shrink(edit self, size: Size) {
-  @peak_size = max(@peak_size, @contents.size)
+  @peak_size = max(@peak_size, u32(@contents.size))
   @contents.truncate(size)
   if size <= @peak_size / 2 and @peak_size > 64 {
     @contents.shrink_to_fit()
@@ -145,6 +146,26 @@ fn Block.shrink(edit self, size: Size) {
 // Returns the size of the block that starts at this address.
 pub fn Space.size_of(self, address: Address) -> Size fails Misuse {
   @slots[@find_start(address)].block.contents.size
+}
+
+// Returns the origin of the oldest live block.
+pub fn Space.earliest_origin(self) -> Size? {
+  claim every address: Address {
+    if @block_at(address) is some(block) { result is some(origin) and origin <= block.origin }
+  }
+
+  claim if result is some(origin) {
+    any address: Address { @block_at(address) is some(block) and block.origin == origin }
+  }
+
+  var earliest: Size? = none
+  for slot in @slots {
+    if slot.ending is none {
+      earliest = min(earliest else slot.block.origin, slot.block.origin)
+    }
+  }
+
+  earliest
 }
 
 // Returns a range of bytes, which has to be inside one block.
@@ -239,9 +260,10 @@ pub spec fn Space.agrees_except_at(self, other: Space, changed: Address) -> Bool
   }
 }
 
-// Whether a resized block has its old alignment, and as many of its old bytes as fit.
+// Whether a resized block has its old alignment and origin, and as many of its old bytes as fit.
 pub spec fn keeps(before: Block, after: Block) -> Bool {
   after.alignment == before.alignment
+    and after.origin == before.origin
     and every i in 0..min(before.contents.size, after.contents.size) {
       after.contents[i] == before.contents[i]
     }
