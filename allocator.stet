@@ -18,7 +18,7 @@ pub const default_capacity: Capacity = 1 << 30
 // in which case `capacity` is none. It isn't a breach of the contract.
 pub data OutOfMemory { size: Int, capacity: Capacity? }
 
-fn OutOfMemory.refusal(size: Int) -> OutOfMemory { OutOfMemory { size, capacity: none } }
+internal fn OutOfMemory.refusal(size: Int) -> OutOfMemory { OutOfMemory { size, capacity: none } }
 
 OutOfMemory is Shown {
   fn text(self) -> Text {

@@ -76,7 +76,7 @@ pub fn ensure(condition: Bool, message: Str) fails Unmet {
 // failure of a refused request isn't a failure. Leaving a block live after one is, unless the test
 // also leaves one when nothing is refused.
 pub fn check<E: Shown>(
-  subject: concurrent fn(edit Allocator) fails E | tasks.StopReport,
+  subject: concurrent fn(edit Allocator) fails E | OutOfMemory | tasks.StopReport,
   options: Options = Options {},
 ) -> Verdict fails Canceled uses tasks {
   claim before run(_, heap, limits, _) {
@@ -194,7 +194,7 @@ fn first_requests(calls: [Call], count: Int) -> List<Size> {
 
 // Returns the verdict on a failure on a seed's own heap, which may have had one call refused.
 fn narrow_down<E: Shown>(
-  subject: concurrent fn(edit Allocator) fails E | tasks.StopReport,
+  subject: concurrent fn(edit Allocator) fails E | OutOfMemory | tasks.StopReport,
   seed: Int,
   refused_call: Size?,
   failure: Failure,
@@ -226,7 +226,7 @@ data Failure { text: Text, is_over_limit: Bool = false }
 
 // Runs the test on a copy of a heap. A leak can only fail it if a request was refused.
 fn run<E: Shown>(
-  subject: concurrent fn(edit Allocator) fails E | tasks.StopReport,
+  subject: concurrent fn(edit Allocator) fails E | OutOfMemory | tasks.StopReport,
   heap: Allocator,
   limits: tasks.Limits,
   judges_leaks: Bool,
@@ -238,9 +238,10 @@ fn run<E: Shown>(
       // If the test has an isolated call of its own, the run's limit on memory may stop just that.
       subject(edit own_heap) catch tasks.StopReport(stop) { return Run.failed(failure_of(stop)) }
     } catch failure {
-      // Only the words can show a refusal, since the failure's type may be hidden or changed.
+      // The failure's type may have been hidden or changed, and then only its words show a refusal.
       text = "{failure}"
-      is_passed_on = may_refuse and own_heap.refusals().any(refusal => "{refusal}" == text)
+      is_passed_on = may_refuse
+        and (failure is OutOfMemory { capacity: none, .. } or has_refusals_words(text, own_heap))
       if not is_passed_on { return Run.failed(Failure { text }) }
     }
 
@@ -262,6 +263,16 @@ fn run<E: Shown>(
   outcome
 }
 
+// Whether a failure has the words of a refusal on this heap. If the heap has refused nothing, a
+// copy of it may have, and that could have been for any size.
+fn has_refusals_words(text: Str, heap: Allocator) -> Bool {
+  refusals = heap.refusals()
+  if not refusals.is_empty() { return refusals.any(refusal => "{refusal}" == text) }
+  text.words().any(
+    word => word.to_int() is some(size) and size >= 0 and "{OutOfMemory.refusal(size)}" == text
+  )
+}
+
 fn failure_of(stop: tasks.StopReport) -> Failure {
   is_over_limit = match stop.reason {
     :memory | :cpu => true
@@ -274,7 +285,7 @@ fn failure_of(stop: tasks.StopReport) -> Failure {
 // Returns none if a run passes where another failed. The repeats are back to back, so that a test
 // which fails on every nth run can't fall in step with them.
 fn run_repeatedly<E: Shown>(
-  subject: concurrent fn(edit Allocator) fails E | tasks.StopReport,
+  subject: concurrent fn(edit Allocator) fails E | OutOfMemory | tasks.StopReport,
   heap: Allocator,
   limits: tasks.Limits,
   judges_leaks: Bool,
@@ -298,7 +309,7 @@ fn run_repeatedly<E: Shown>(
 
 // Returns a verdict only if the test repeatably fails with these choices, and passes without each.
 fn confirm<E: Shown>(
-  subject: concurrent fn(edit Allocator) fails E | tasks.StopReport,
+  subject: concurrent fn(edit Allocator) fails E | OutOfMemory | tasks.StopReport,
   seed: Int,
   choices: [Choice],
   options: Options,

@@ -280,3 +280,66 @@ test "a test that fails just once after a refusal isn't blamed on it"
 
   expect verdict == :unrepeatable("flaky")
 }
+
+// How a test lets another heap get its refusal. Each of these keeps to the contract.
+type Copying = scratch_first | write_back | roll_back
+
+fn works_on_a_copy(edit heap: Allocator, copying: Copying) {
+  var other = copy heap
+  match copying {
+    :scratch_first => {
+      other.free(other.allocate(24))
+      heap.free(heap.allocate(8))
+    }
+    :write_back => {
+      other.free(other.allocate(1))
+      heap = other
+    }
+    :roll_back => heap.free(heap.allocate(8)) catch failure {
+      heap = other
+      fail failure
+    }
+  }
+}
+
+fn check_generically<E: Shown>(subject: concurrent fn(edit Allocator) fails E) -> Verdict {
+  check(subject, refusing)
+}
+
+test "a test may pass on a refusal that only a copy of its heap got" {
+  copying = each(Copying.all)
+  expect check((edit heap) => works_on_a_copy(edit heap, copying), refusing) == :passed
+  expect check_generically((edit heap) => works_on_a_copy(edit heap, copying)) == :passed
+}
+
+test "a test may get over its own heap's refusal, and pass on a copy's" {
+  expect check((edit heap) => {
+    var other = copy heap
+    _ = probe(edit heap)
+    other.free(other.allocate(24))
+  }, refusing) == :passed
+}
+
+test "other failures after a copy's refusal are findings" {
+  words =
+    each("no memory", "a request for 1 bytes was refused", "a request for -2 bytes was refused")
+  verdict = check((edit heap) => {
+    var other = copy heap
+    ensure(probe(edit other) is not none, words)
+    _ = probe(edit heap)
+  }, refusing)
+
+  expect is_exposed(verdict, words, [refusal_at(1)])
+}
+
+test "a refusal from a heap of the test's own making is an ordinary failure" {
+  verdict = check(
+    (edit _heap) => {
+      var other = Allocator.with_choices(0, [refusal_at(1)])
+      _ = other.allocate(8)
+    },
+    Options { refusals: each(0, 1000) },
+  )
+
+  expect verdict == :fails_anyway("a request for 8 bytes was refused")
+}
