@@ -142,7 +142,7 @@ fn has_habit(edit heap: Allocator, quirk: Quirk) {
     :move_on_shrink => ignores_resize(edit heap, 8)
     :move_on_growth => ignores_resize(edit heap, 32)
     :immediate_reuse => uses_address_as_id(edit heap)
-    :refusal => _ = heap.allocate(8) catch _ { return ensure(false, "no memory") }
+    :refusal => panic("no seed draws a refusal")
   }
 }
 
