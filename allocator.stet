@@ -119,6 +119,13 @@ pub fn Allocator.with_choices(
 
 // Returns a seed's own allocator, except that it refuses one call, if it's given one.
 internal fn Allocator.seeded(seed: Int, refused_call: Size?, capacity: Capacity) -> Allocator {
+  claim result.is_unused(capacity) and result.plan.seed == seed
+  claim every call: Size { result.refuses(call) == (call == refused_call) }
+  claim every choice: Choice {
+    choice.quirk == :refusal
+      or result.plan.is_awkward(choice) == Allocator(seed, capacity).plan.is_awkward(choice)
+  }
+
   call = refused_call else return Allocator(seed, capacity)
   Allocator.following(Plan(seed, Int.max_value(), [Choice.refusal(call).position()]), capacity)
 }
@@ -512,6 +519,12 @@ internal spec fn Allocator.refuses(self, call: Size) -> Bool {
 
 internal spec fn Allocator.never_refuses(self) -> Bool {
   every call: Size { not @refuses(call) }
+}
+
+internal spec fn Allocator.refuses_only(self, refused_call: Size?) -> Bool {
+  every call: Size {
+    if @refuses(call) { call == refused_call }
+  }
 }
 
 // Whether a quirk was to be awkward at the latest call.

@@ -129,6 +129,44 @@ pub fn check<E: Shown>(
     every seed in options.seeds { passed_on(Allocator(seed, options.capacity)) }
   }
 
+  // Each request that the check covers was refused in a run that passed.
+  claim if succeeds and result is :passed {
+    any run(_, given, _, _) returned :passed(calls) {
+      identical(given, Allocator.normal(options.capacity)) and every index in 0..calls.size {
+        if is_covered(calls, index, options.refusals) {
+          passed_with_just(Choice { call: index + 1, quirk: :refusal }, options.capacity)
+        }
+      }
+    }
+  }
+
+  claim if succeeds and result is :passed {
+    every seed in options.seeds {
+      any run(_, given, _, _) returned :passed(calls) {
+        identical(given, Allocator(seed, options.capacity)) and every index in 0..calls.size {
+          if is_covered(calls, index, options.refusals) {
+            passed_on(Allocator.seeded(seed, index + 1, options.capacity))
+          }
+        }
+      }
+    }
+  }
+
+  // Nothing is refused unless that's asked for, or before the test has passed without it.
+  claim before run(_, heap, _, _) {
+    heap.never_refuses()
+      or (options.refusals > 0
+        and passed_on(Allocator.normal(options.capacity))
+        and every seed in options.seeds { passed_on(Allocator(seed, options.capacity)) })
+  }
+
+  // A run refuses one call at most.
+  claim before run(_, heap, _, _) {
+    every call: Size {
+      if heap.refuses(call) { heap.refuses_only(call) }
+    }
+  }
+
   // Code that never fails is never accused.
   claim if succeeds { (result is :passed) == run never returned :failed(_) }
 
@@ -139,7 +177,12 @@ pub fn check<E: Shown>(
   }
 
   var seeded = List<Survey>()
-  for seed in options.seeds {
+  for index, seed in options.seeds {
+    invariant seeded.size == index
+    invariant every done in 0..index {
+      was_surveyed(Allocator(options.seeds[done], capacity), seeded[done], options.refusals)
+    }
+
     match run(subject, Allocator(seed, capacity), limits, judges_leaks: false) {
       :passed(calls) => seeded.push(Survey.of(calls, options.refusals))
       :failed(failure) =>
@@ -149,7 +192,11 @@ pub fn check<E: Shown>(
 
   // Some tests never clean up, and a refusal isn't to blame for that.
   judges_leaks = normal.cleans_up and seeded.all(survey => survey.cleans_up)
-  for call in normal.requests {
+  for at, call in normal.requests {
+    invariant every done in normal.requests[..at] {
+      passed_with_just(Choice { call: done, quirk: :refusal }, capacity)
+    }
+
     choices = [Choice.refusal(call)]
     heap = Allocator.with_choices(0, choices, capacity)
     :failed(failure) = run(subject, heap, limits, judges_leaks) else continue
@@ -160,7 +207,17 @@ pub fn check<E: Shown>(
   }
 
   for index, seed in options.seeds {
-    for call in seeded[index].requests {
+    invariant every done in 0..index {
+      every call in seeded[done].requests {
+        passed_on(Allocator.seeded(options.seeds[done], call, capacity))
+      }
+    }
+
+    for at, call in seeded[index].requests {
+      invariant every done in seeded[index].requests[..at] {
+        passed_on(Allocator.seeded(seed, done, capacity))
+      }
+
       heap = Allocator.seeded(seed, call, capacity)
       :failed(failure) = run(subject, heap, limits, judges_leaks) else continue
       return narrow_down(subject, seed, call, failure, options, judges_leaks)
@@ -175,6 +232,9 @@ pub fn check<E: Shown>(
 data Survey { requests: List<Size> = [], cleans_up: Bool = false }
 
 fn Survey.of(calls: [Call], refusals: Int) -> Survey {
+  require refusals >= 0
+  claim lists_covered(result.requests, calls, refusals)
+
   if refusals == 0 { return Survey {} }
   allocated = calls.count(call => call is :allocate(_, _) | :allocate_zeroed(_, _))
   freed = calls.count(call => call is :free(_))
@@ -183,8 +243,16 @@ fn Survey.of(calls: [Call], refusals: Int) -> Survey {
 
 // Returns the numbers of the first `count` requests among these calls.
 fn first_requests(calls: [Call], count: Int) -> List<Size> {
+  require count >= 0
+  claim lists_covered(result, calls, count)
+
   var numbers = List<Size>()
   for index, call in calls {
+    invariant numbers.size == calls[..index].count(done => done is not :free(_))
+      and numbers.size <= count
+    invariant every number in numbers { 1 <= number <= index }
+    invariant every done in 0..index { numbers.has(done + 1) == is_covered(calls, done, count) }
+
     if numbers.size >= count { break }
     if call.requested_size() is not none { numbers.push(index + 1) }
   }
@@ -201,6 +269,13 @@ fn narrow_down<E: Shown>(
   options: Options,
   judges_leaks: Bool,
 ) -> Verdict {
+  claim if succeeds { result is not :passed }
+  claim before run(_, heap, limits, _) {
+    heap.capacity == options.capacity
+      and heap.refuses_only(refused_call)
+      and limits == options.limits_on_run()
+  }
+
   (capacity, limits) = (options.capacity, options.limits_on_run())
   max_choices: Size? = if failure.is_over_limit { max_choices_over_limit } else { none }
   outcome = search.isolate(max_choices, (end, kept) => {
@@ -319,6 +394,12 @@ fn confirm<E: Shown>(
     is_confirmed(given, seed, options.capacity) and choice_count(given) == choices.size
   }
 
+  claim before run(_, heap, limits, _) {
+    heap.capacity == options.capacity and limits == options.limits_on_run() and every call: Size {
+      if heap.refuses(call) { choices.has(Choice { call, quirk: :refusal }) }
+    }
+  }
+
   if choices.is_empty() { return none }
   limits = options.limits_on_run()
   with_all = Allocator.with_choices(seed, choices, options.capacity)
@@ -356,6 +437,26 @@ fn call_with(choice: Choice, calls: [Call]) -> Call? {
 
 spec fn passed_on(heap: Allocator) -> Bool {
   any run(_, given, _, _) returned :passed(_) { identical(given, heap) }
+}
+
+// Whether the call at this index is one of the first `count` requests.
+spec fn is_covered(calls: [Call], index: Int, count: Int) -> Bool {
+  calls[index] is not :free(_) and calls[..index].count(call => call is not :free(_)) < count
+}
+
+spec fn was_surveyed(heap: Allocator, survey: Survey, count: Int) -> Bool {
+  any run(_, given, _, _) returned :passed(calls) {
+    identical(given, heap) and lists_covered(survey.requests, calls, count)
+  }
+}
+
+spec fn lists_covered(numbers: [Size], calls: [Call], count: Int) -> Bool {
+  numbers.size <= count
+    and every index in 0..calls.size { numbers.has(index + 1) == is_covered(calls, index, count) }
+}
+
+spec fn passed_with_just(choice: Choice, capacity: Capacity) -> Bool {
+  any run(_, given, _, _) returned :passed(_) { given.is_new_with(0, [choice], capacity) }
 }
 
 spec fn failed_on(heap: Allocator, text: Text) -> Bool {

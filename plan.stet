@@ -66,6 +66,12 @@ pub fn Plan.new(seed: Int, drawn_before: Int, listed: [Int]) -> Plan {
 // Returns the plan of a run in a search. Of a seed's choices and a refusal, it has those before
 // `end` and those in `kept`.
 pub fn Plan.searched(seed: Int, refused_call: Size?, end: Int, kept: [Int]) -> Plan {
+  claim if every position in kept { position >= 0 } {
+    every call: Size {
+      if result.is_awkward(Choice.refusal(call)) { call == refused_call }
+    }
+  }
+
   var listed = kept.map(position => Choice.searched(position, refused_call).position())
   if refused_call is some(call) and call * quirk_count < end {
     listed.push(Choice.refusal(call).position())

@@ -20,6 +20,7 @@ pub fn isolate<E>(max_choices: Size? = none, fails_with: fn(Int, [Int]) -> Bool 
     fails E {
   claim if succeeds and result is :found(kept) { was_seen_to_fail(0, kept) and needs_each(kept) }
   claim if succeeds and result is :found(kept) and max_choices is some(most) { kept.size <= most }
+  claim if succeeds and result is :found(kept) { are_positions(kept) }
   claim if succeeds and result is :too_many {
     max_choices is some(most) and was_seen_to_need_more_than(most)
   }
@@ -39,7 +40,7 @@ pub fn isolate<E>(max_choices: Size? = none, fails_with: fn(Int, [Int]) -> Bool 
   // Each pass finds the last choice that the test needs.
   var kept = List<Int>()
   while end > 0 and not attempt(0, kept, fails_with) {
-    invariant end >= 0 and was_seen_to_fail(end, kept)
+    invariant end >= 0 and was_seen_to_fail(end, kept) and are_positions(kept)
 
     // After a chance failure, every earlier choice would seem needed, and each would take a pass.
     if not kept.is_empty() and not attempt(end, kept, fails_with) { return :unrepeatable }
@@ -69,10 +70,15 @@ fn drop_unneeded<E>(take kept: List<Int>, fails_with: fn(Int, [Int]) -> Bool fai
   }
 
   claim if succeeds { result.size <= (old kept).size }
+  claim if succeeds and are_positions(old kept) { are_positions(result) }
 
   loop {
+    invariant if are_positions(old kept) { are_positions(kept) }
+
     size_before = kept.size
     for index in reverse 0..size_before {
+      invariant if are_positions(old kept) { are_positions(kept) }
+
       fewer = without(kept, index)
       if attempt(0, fewer, fails_with) { kept = fewer }
     }
@@ -90,6 +96,10 @@ pub fn without<T: Copy>(items: [T], index: Size) -> List<T> {
   require index < items.size
 
   items[..index] + items[index + 1..]
+}
+
+spec fn are_positions(numbers: [Int]) -> Bool {
+  every number in numbers { number >= 0 }
 }
 
 // Whether a run failed with just these choices, whichever of them it listed.

@@ -159,7 +159,13 @@ pub fn Space.earliest_origin(self) -> Size? {
   }
 
   var earliest: Size? = none
-  for slot in @slots {
+  for index, slot in @slots {
+    invariant if earliest is some(origin) {
+      any done in 0..index {
+        @block_at(@slots[done].address) is some(block) and block.origin == origin
+      }
+    }
+
     if slot.ending is none {
       earliest = min(earliest else slot.block.origin, slot.block.origin)
     }
