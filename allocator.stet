@@ -302,7 +302,7 @@ pub fn Allocator.store(edit self, address: Address, value: Int) fails Misuse {
   @bytes(address, 8).store_le64(0, u64.wrap(value))
 }
 
-internal fn Allocator.may_refuse(self) -> Bool { not @plan.refused_calls().is_empty() }
+internal fn Allocator.may_refuse(self) -> Bool { @plan.may_refuse }
 
 // Returns the failure of each request that this heap has refused.
 internal fn Allocator.refusals(self) -> List<OutOfMemory> {
@@ -330,7 +330,7 @@ fn Allocator.check_room(self, size: Int, replacing: Size) fails Misuse | OutOfMe
 // Numbers a call that's valid and fits, and refuses it if that choice is awkward.
 fn Allocator.request(edit self, call: Call, size: Size) fails OutOfMemory {
   @calls.push(call)
-  if @chooses(:refusal) { fail OutOfMemory.refusal(size) }
+  if @plan.refuses(@calls.size) { fail OutOfMemory.refusal(size) }
 }
 
 // The methods below are about the latest call in `calls`.

@@ -50,6 +50,8 @@ pub type Plan {
   // Runs share this, since a copy would count toward a run's limit on memory. The same choices
   // could then pass or fail by how many of them were listed.
   listed: Frozen<Set<Int>>,
+  // Whether a refusal is listed. Most plans have none, and this saves each request a lookup.
+  pub readonly may_refuse: Bool,
 }
 
 pub fn Plan.new(seed: Int, drawn_before: Int, listed: [Int]) -> Plan {
@@ -60,7 +62,8 @@ pub fn Plan.new(seed: Int, drawn_before: Int, listed: [Int]) -> Plan {
     for edit chance in chances { chance = rng.below(5) }
   }
 
-  Plan { seed, chances, drawn_before, listed: Frozen.of(Set.of(listed)) }
+  may_refuse = listed.any(position => position < 0)
+  Plan { seed, chances, drawn_before, listed: Frozen.of(Set.of(listed)), may_refuse }
 }
 
 // Returns the plan of a run in a search. Of a seed's choices and a refusal, it has those before
@@ -80,10 +83,16 @@ pub fn Plan.searched(seed: Int, refused_call: Size?, end: Int, kept: [Int]) -> P
   Plan(seed, end, listed)
 }
 
+pub fn Plan.refuses(self, call: Size) -> Bool {
+  @may_refuse and @listed.has(Choice.refusal(call).position())
+}
+
 pub fn Plan.is_awkward(self, choice: Choice) -> Bool {
+  if choice.quirk == :refusal { return @refuses(choice.call) }
+
   position = choice.position()
   if not @listed.is_empty() and @listed.has(position) { return true }
-  if choice.quirk == :refusal or position >= @drawn_before { return false }
+  if position >= @drawn_before { return false }
 
   var rng = random.stream(@seed, position)
   rng.below(4) < @chances[Int(choice.quirk)]
