@@ -1,7 +1,7 @@
 # Notes
 
 ## Open questions
-None.
+- A heap can't see its copies, and a copy is refused at the same number. Rules 1 and 8 each have a gap there, which README.md gives. If a test gives up at a copy's refusal, its own heap's request is never refused, and the check passes, as it does if a test's calls vary by chance. If both are refused, for different sizes, and the copy's failure is passed on as mere words or behind a type parameter, that's a finding. Are those acceptable?
 
 ## What must always hold
 1. Code that keeps to the contract passes unless a limit stops it, and is never said to assume anything, whatever the limits. With refusals, that's code which then frees its blocks, and finishes or passes the refusal on. README.md lists the exceptions.
@@ -27,4 +27,5 @@ None.
 - A check that's canceled fails with `Canceled`, and gives no verdict.
 - A leak is a failure only in a run in which a request was refused. Otherwise a test can look at `heap.bytes_in_use`.
 - A refusal is narrowed down like any other choice, in the order of its call. So if the seed's other choices turn out to break the test without it, the finding has no refusal.
+- If a run's heap was set to refuse a call and refused none, a failure with the words of any refusal counts as passing one on, since a copy may have been refused.
 - A copy of a heap numbers its calls on from where it was copied, and gets the same choices at the same numbers. A finding quotes the call with that number on the test's own heap. If there's none, or the quirk can't affect such a call, `culprit.call` is none, and the report says "on a copy of the heap".

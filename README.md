@@ -1,5 +1,5 @@
 # awkward
-A test allocator for Stet that uses every freedom its contract allows. Give `check` a test, and it runs it on heaps with dirty contents, minimal alignment, falling addresses, forced moves and immediate reuse. If the test fails, `check` reruns it with more and more of those choices returned to normal, and names the ones that are left.
+A test allocator for Stet that uses every freedom its contract allows. Give `check` a test, and it runs it on heaps with dirty contents, minimal alignment, falling addresses, forced moves and immediate reuse. If the test fails, `check` reruns it with more and more of those choices returned to normal, and names the ones that are left. If you ask, it also refuses requests, to find code that can't cope with running out of memory.
 
 Add it with `stet add DIR local/awkward`, and grant it `may use tasks`, which it needs to survive a test's panic.
 
@@ -36,14 +36,14 @@ The heap is simulated. An address is an Int, and memory is reached through the A
 - An address is above 0, and is a multiple of the alignment, which is a power of two up to 2^29. It may need all of an Int's bits.
 - Blocks don't overlap, and the address just past a block's end isn't in another. A size may be 0.
 - A block's bytes change only when you change them.
-- A request fails with `OutOfMemory` exactly when the live blocks' sizes would add up to more than the capacity. That's 1 GiB unless you set it, and 2 GiB at most.
+- A request fails with `OutOfMemory` exactly when the live blocks' sizes would add up to more than the capacity. That's 1 GiB unless you set it, and 2 GiB at most. If you ask for refusals, it may also fail when it fits.
 - Going outside a block, using one that has been freed or moved, or passing a bad size or alignment is a breach. It fails with `Misuse`, unless the address happens to be in another live block, as it is after a reuse.
-- A call that fails changes nothing.
+- A call that fails changes nothing, except that a refused one is listed in `heap.calls`.
 
 Nothing else is promised.
 
 ## The choices
-Calls of `allocate`, `allocate_zeroed`, `resize` and `free` that succeed are numbered from 1, and listed in `heap.calls`. A *choice* is one quirk at one call.
+Calls of `allocate`, `allocate_zeroed`, `resize` and `free` that succeed or are refused are numbered from 1, and listed in `heap.calls`. A *choice* is one quirk at one call.
 
 | Quirk | When it's awkward | When it's normal |
 |-|-|-|
@@ -53,11 +53,12 @@ Calls of `allocate`, `allocate_zeroed`, `resize` and `free` that succeed are num
 | `move_on_shrink` | A resize to the same size or less moves the block | It stays |
 | `move_on_growth` | A resize to a larger size moves the block | It stays |
 | `immediate_reuse` | A block gets the address that was last given up, if that's aligned for it | It gets a new one |
+| `refusal` | A request that fits fails with `OutOfMemory` | It succeeds |
 
-Seed 0 makes every choice awkward, and each other seed has its own mix. The same seed and calls give the same addresses and contents. To use a heap without `check`, call `Allocator(seed)`, `Allocator.normal()` or `Allocator.with_choices(seed, choices)`.
+No seed draws a refusal. Seed 0 makes every other choice awkward, and each other seed has its own mix. The same seed and calls give the same addresses and contents. To use a heap without `check`, call `Allocator(seed)`, `Allocator.normal()` or `Allocator.with_choices(seed, choices)`.
 
 Some habits aren't traced:
-- A request that fits is never refused, and junk is never what a freed block held. Code that only those would break passes.
+- Junk is never what a freed block held. Code that only that would break passes.
 - Even on the normal heap, addresses are near 2^61 and blocks are about 4 GiB apart, and a block is only sure to be aligned to 64, or to what was asked. Code that needs narrow addresses, neighboring blocks or more alignment may get `:fails_anyway`, or be blamed on the wrong assumption.
 - A heap can be copied, and the copy numbers its calls on from there. If both get similar calls under one number, a report quotes the heap's own, which may not be the one at fault.
 
@@ -76,6 +77,48 @@ Some habits aren't traced:
 
 A call takes about 50 ns. Finding one choice among three million calls takes about 6 seconds (bench/main.stet).
 
+## Refusing requests
+A *request* is a call of `allocate`, `allocate_zeroed` or `resize` that's valid and fits, even a shrink or one for 0 bytes. `Options { refusals: 1000 }` widens the contract, so that any request may be refused. The default is 0, which refuses none.
+
+```stet
+import local/awkward { Allocator, Options, check }
+
+fn loads_two(edit heap: Allocator) {
+  header = heap.allocate(8)
+  body = heap.allocate(16)  // If this fails, nothing frees the header.
+  heap.free(body)
+  heap.free(header)
+}
+
+fn main() { Console.print("{check(loads_two, Options { refusals: 1000 })}") }
+```
+```text
+fails with seed 0: the block from call 1 is never freed
+  call 2, allocate(16, alignment: 8), refused a request that fit
+    refusal: the code assumes that a request is never refused
+```
+It passes once the second request is written like this:
+```stet
+body = heap.allocate(16) catch failure {
+  heap.free(header)
+  fail failure
+}
+```
+A refused request fails with `OutOfMemory`, whose `capacity` is then none, and says "a request for 16 bytes was refused". It's numbered, so a retry is a new call, and nothing else changes.
+
+If the test passes with nothing refused, `check` takes the normal heap and then each seed's. For each of the first 1,000 requests that the test made there, it reruns the test with just that one refused, so that's up to 17,000 more runs. A failure is narrowed down as usual, and a finding may have both a refusal and other quirks. One from the normal heap gives your first seed.
+
+In a run in which a request was refused:
+- The test may finish, or pass on the refusal's failure, or any failure with exactly its words. Any other failure fails the run, even a real lack of capacity.
+- It also fails if it leaves a block live, even an empty one. The failure names the call that allocated the oldest. But no leaks are judged if the test leaves a block live with nothing refused, on the normal heap or with any seed.
+
+These are its limits:
+- **A check refuses one request in each run,** so it misses code that only a second refusal breaks. `Allocator.with_choices` takes any number of them.
+- **A test must catch any error of its own that stands for a refusal,** such as a loader's "out of memory". Otherwise that's a finding.
+- A request is refused by its number. If a test's calls vary from run to run on the same heap, a request may never be reached, and the check can still pass.
+- Only the requests on the test's own heap are counted, and leaks are judged only if that heap refused one. A copy is refused at the same number, so putting a copy back doesn't make a retry a new call.
+- A test may pass on a copy's refusal, even before its own heap gets to that request. If its own heap refused another size in that run, the failure has to reach `check` as an `OutOfMemory` that no type parameter hides, or it's a finding.
+
 ## Limits on a run
 Junk can make code loop or allocate without end. The capacity doesn't stop that, since it leaves out the allocator's records, which take about 100 bytes for each call. So each run has limits too.
 - **Memory** is limited to 2 GiB more than the capacity, which makes 3 GiB by default. To raise or lower that, set your own, as in `Options { limits: tasks.Limits { memory: 8 << 30 } }`. `Int.max_value()` lifts it.
@@ -88,7 +131,7 @@ goes over a limit with seed 0: the work used up its CPU time
   the code may be running away, or the limit may be too tight
 ```
 - Like a finding, an `Overrun` has a `seed`, a `failure`, `culprits`, `choices()` and `replay()`. A replay is only a heap, and has no limits of its own.
-- If the seed's run went over a limit and the search comes to need a fourth choice, it stops. The overrun then has that run's failure and no choices, and its replay is the seed's own heap.
+- If the seed's run went over a limit and the search comes to need a fourth choice, it stops. The overrun then has that run's failure and no choices, and its replay is the seed's own heap. A refusal counts among the three choices, and that replay has the run's refusal too, whose number is `refused_call`.
 - If your test calls `tasks.isolated` itself, the limit on memory may stop just that call. Let its `StopReport` pass on to `check`. If you turn it into another failure, or hide it behind a type parameter, it counts as your test's own, so correct code may be said to assume something.
 - A heap panics at its 2^29th new address, which takes a limit on memory of over 32 GiB. That counts as an ordinary panic, so correct code may be blamed for it too.
 - **`stet test` keeps the memory of each stopped run until the test ends,** and a check stops ten or more. So if the code may run away there, set a smaller limit, such as `memory: 256 << 20`. A built program gets the memory back after each run.
@@ -96,18 +139,20 @@ goes over a limit with seed 0: the work used up its CPU time
 ## What's proved and what's tested
 These are **proved** of the allocator, for every seed, size and set of choices:
 - A new block has the size and alignment that were asked for, is zero if that was asked for, and overlaps no other.
-- A resize keeps the bytes that fit, and a move keeps the alignment.
-- Allocating, resizing and freeing leave all other blocks alone. They change nothing if they fail, and fail only for a bad argument or a lack of capacity. `bytes_in_use` is the live blocks' total, and never more than the capacity.
+- A resize keeps the bytes that fit, and a move keeps the alignment. A block keeps the number of the call that allocated it.
+- Allocating, resizing and freeing leave all other blocks alone. They fail only for a bad argument, a lack of capacity or a refusal. The first two change nothing, and a refusal only lists the call. A `free` is never refused. `bytes_in_use` is the live blocks' total, and never more than the capacity.
 - `bytes`, `write`, `load` and `store` succeed exactly when their range is inside a live block. `bytes` and `load` read that block's bytes. `write` and `store` change just the bytes in their range, or nothing if they fail. A stored number loads back the same, and its lowest byte comes first.
-- Each call is awkward or normal just as its choices and the table of quirks say, except that reuse overrides the other two quirks of an address. `Allocator(0)` makes every choice awkward, `normal` none, and `with_choices` just those that it's given.
+- Each call is awkward or normal just as its choices and the table of quirks say, except that reuse overrides the other two quirks of an address, and a refusal overrides them all. `Allocator(0)` makes every choice but a refusal awkward, `normal` none, and `with_choices` just those that it's given. No seed refuses a request.
 - Allocating, resizing, freeing, `write`, `load` and `store` never panic, unless the heap runs out of new addresses, of which it has about 2^29. This supposes that the machine has the memory.
 
 These are **proved** of `check`, about the runs that it makes:
 - It returns `:passed` exactly when no run failed, and only after a run on the normal heap and one with each seed.
+- It returns `:passed` only if, for each request that `refusals` covers in those runs, a run passed on the same heap set to refuse that call's number. That the test gets as far as the call again is only tested.
+- No run's heap is set to refuse more than one call. None is set to refuse any unless you ask, or until the test has passed on the normal heap and with every seed.
 - It returns `:fails_anyway` only if a run on the normal heap failed, and any other verdict only if one passed.
 - Every run is given your limits. Unless you set one on memory, that's 2 GiB more than the capacity.
 - A finding's failure never comes from a run that was counted as going over a limit, and an overrun's always does. Telling those runs from the others is only tested.
-- A verdict has more than three choices only if the seed's run failed within its limits. An overrun has none only if the seed's own heap went over a limit with that failure, and the search needed a fourth choice.
+- A verdict has more than three choices only if a run on the seed's own heap, with or without a refusal, failed within its limits. An overrun has none only if its replay went over a limit with that failure, and the search needed a fourth choice.
 - The search ends on choices with which a run failed, and without each of which a run passed. Apart from stopping at a fourth choice, it gives up only if it never saw the test fail, or saw it both fail and pass with the same choices.
 
 **Checked on every call, and proved to be checked:** `check` returns a finding, or an overrun that has choices, only after the test has failed five times on its `replay()`, and passed five times with each one of its choices returned to normal. A test that fails at random can still get one, about once in 1,000 checks at worst.
@@ -118,6 +163,8 @@ The compiler checks that the allocator uses no clock, randomness or other input,
 
 **Only tested:**
 - that a failure, a panic, an abort, or going over a limit on time or memory fails a run, and that a check gives no verdict just when it's canceled
+- how a run with a refusal is judged: which failures pass the refusal on, when a leak fails it, and which call that names
+- the order in which requests are refused, and that no later ones are
 - that the limits stop a run, and that just those stops count as going over a limit
 - that a repeatable failure always gets a finding or an overrun, and never `:unrepeatable`. The search is also tried on every possible test of four choices.
 - that the search ends soon after a test stops failing
@@ -125,4 +172,4 @@ The compiler checks that the allocator uses no clock, randomness or other input,
 - edits through `bytes`, other than those that `write` and `store` make
 - which `Misuse` a breach fails with, the call that a finding quotes, and the words of a report
 - the default capacity, alignment and seeds, that freed memory is given back, and that a resize costs in proportion to the bytes that it adds or drops
-- that correct code passes from end to end, against a plain model of the contract, and that under a tight limit on memory it's never said to assume anything
+- that correct code passes from end to end, with or without refusals, against a plain model of the contract, and that under a tight limit on memory it's never said to assume anything
