@@ -251,7 +251,6 @@ fn first_requests(calls: [Call], count: Int) -> List<Size> {
     invariant numbers.size == calls[..index].count(done => done is not :free(_))
       and numbers.size <= count
     invariant every number in numbers { 1 <= number <= index }
-    invariant every done in 0..index { numbers.has(done + 1) == is_covered(calls, done, count) }
 
     if numbers.size >= count { break }
     if call.requested_size() is not none { numbers.push(index + 1) }

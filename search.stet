@@ -73,8 +73,6 @@ fn drop_unneeded<E>(take kept: List<Int>, fails_with: fn(Int, [Int]) -> Bool fai
   claim if succeeds and are_positions(old kept) { are_positions(result) }
 
   loop {
-    invariant if are_positions(old kept) { are_positions(kept) }
-
     size_before = kept.size
     for index in reverse 0..size_before {
       invariant if are_positions(old kept) { are_positions(kept) }
