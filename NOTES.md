@@ -1,7 +1,7 @@
 # Notes
 
 ## Open questions
-- A heap can't see its copies, and a copy is refused at the same number. Rules 1 and 8 each have a gap there, which README.md gives. If a test gives up at a copy's refusal, its own heap's request is never refused, and the check passes, as it does if a test's calls vary by chance. If both are refused, for different sizes, and the copy's failure is passed on as mere words or behind a type parameter, that's a finding. Are those acceptable?
+- The ticket on leftovers gives them to any block that reuses an address, but rules 1, 2 and 5 outrank it. So `allocate_zeroed` still gives zeros, a block that moves keeps its own bytes, and new bytes are zero if `dirty_contents` is normal at that call. A finding about leftovers therefore names `dirty_contents` as well as `immediate_reuse`. Is that acceptable, or should rule 5 give way, so that reuse alone shows them?
 
 ## What must always hold
 1. Code that keeps to the contract passes unless a limit stops it, and is never said to assume anything, whatever the limits. With refusals, that's code which then frees its blocks, and finishes or passes the refusal on. README.md lists the exceptions.
@@ -11,8 +11,10 @@
 5. A choice that's returned to normal really is normal: new memory is zero, addresses rise and never come back, nothing moves and nothing is refused.
 6. A test that fails on the normal heap, or only now and then, isn't blamed on a choice.
 7. A refused request leaves every block, its address and bytes, and `bytes_in_use` as they were.
-8. If a check with refusals passes, each request that it covers was refused in a run that passed, on the normal heap and with every seed.
+8. If a check with refusals passes, each request that it covers was refused in a run that passed, on the normal heap and with every seed. README.md gives the limits on that, for copies of a heap and for calls that vary by chance.
 9. Unless I ask for refusals, nothing is refused, and they make no difference to a verdict.
+10. Unless my test asks for leftovers, they make no difference to an address, a block's contents or a verdict.
+11. For the same seed and calls, keeping leftovers changes no address, no call's number and no `bytes_in_use`.
 
 ## Other rules
 - A check reports one finding, from the first seed that fails. If several choices each break the test, it favors the earliest call.
@@ -29,3 +31,4 @@
 - A refusal is narrowed down like any other choice, in the order of its call. So if the seed's other choices turn out to break the test without it, the finding has no refusal.
 - If a run's heap was set to refuse a call and refused none, a failure with the words of any refusal counts as passing one on, since a copy may have been refused.
 - A copy of a heap numbers its calls on from where it was copied, and gets the same choices at the same numbers. A finding quotes the call with that number on the test's own heap. If there's none, or the quirk can't affect such a call, `culprit.call` is none, and the report says "on a copy of the heap".
+- Once a test has called `keep_leftovers`, a block that's freed or moved leaves the first 64 bytes that it held before that call. They take the place of junk in the next block at that address, at the same offsets, and the rest of them are gone.
