@@ -9,6 +9,9 @@ import ./space {
 // A normal block starts on a cache line, which is as much as most allocators give a small one.
 const normal_alignment = 64
 
+// How many of a block's bytes can stay at an address that it gives up.
+const max_leftovers = 64
+
 // The most bytes that can be in use at once. It stops a size that was read from junk from filling
 // the machine's memory.
 pub type Capacity = Int where 0 <= it <= max_size
@@ -72,6 +75,8 @@ pub type Allocator {
   space: Space = Space.new(),
   // The addresses that blocks have left and none has taken since, with the latest last.
   vacated: List<Address> = [],
+  // The bytes that were left at those addresses. It's none until a test asks for them.
+  leftovers: Map<Address, List<u8>>? = none,
   pub readonly capacity: Capacity,
   // The total size of the live blocks.
   pub readonly bytes_in_use: Size = 0,
@@ -134,6 +139,12 @@ internal fn Allocator.following(take plan: Plan, capacity: Capacity) -> Allocato
   Allocator { plan, capacity }
 }
 
+// From now on, a block that gives up its address leaves its first 64 bytes there, and the next
+// block at that address gets them in place of junk.
+pub fn Allocator.keep_leftovers(edit self) {
+  if @leftovers is none { @leftovers = Map<Address, List<u8>>() }
+}
+
 // Returns the address of a new block, which may hold anything.
 pub fn Allocator.allocate(edit self, size: Int, alignment: Int = 8) -> Address
     fails Misuse | OutOfMemory {
@@ -156,6 +167,7 @@ pub fn Allocator.allocate(edit self, size: Int, alignment: Int = 8) -> Address
   @request(:allocate(size, alignment), size)
   address = @place(@new_block(size, valid_alignment))
   @dirty(address, size)
+  @take_leftovers(address, from: 0)
   address
 }
 
@@ -182,7 +194,9 @@ pub fn Allocator.allocate_zeroed(edit self, size: Int, alignment: Int = 8) -> Ad
 
   valid_alignment = @check_allocation(size, alignment)
   @request(:allocate_zeroed(size, alignment), size)
-  @place(@new_block(size, valid_alignment))
+  address = @place(@new_block(size, valid_alignment))
+  @take_leftovers(address, from: size)
+  address
 }
 
 // Changes a block's size, and returns its address, which may be a new one. The block keeps its
@@ -259,6 +273,7 @@ pub fn Allocator.free(edit self, address: Address) fails Misuse {
   claim @space.agrees_except_at(old @space, address)
   claim if succeeds { @vacated == old @vacated + [address] }
 
+  @leave_leftovers(address)
   block = @space.remove(address, :freed(@calls.size + 1))
   @calls.push(:free(block.contents.size))
   @bytes_in_use -= block.contents.size
@@ -331,6 +346,13 @@ fn Allocator.check_room(self, size: Int, replacing: Size) fails Misuse | OutOfMe
 fn Allocator.request(edit self, call: Call, size: Size) fails OutOfMemory {
   @calls.push(call)
   if @plan.refuses(@calls.size) { fail OutOfMemory.refusal(size) }
+}
+
+// Keeps the first bytes of a block that's about to give up its address, if a test asked for that.
+fn Allocator.leave_leftovers(edit self, address: Address) fails Misuse {
+  if edit @leftovers is some(leftovers) {
+    leftovers[address] = copy @space.bytes(address, min(@space.size_of(address), max_leftovers))
+  }
 }
 
 // The methods below are about the latest call in `calls`.
@@ -427,6 +449,17 @@ fn Allocator.dirty(edit self, address: Address, size: Size) fails Misuse {
   if not @chooses(:dirty_contents) { return }
   var rng = @plan.details(@choice(:dirty_contents))
   fill_with_junk(edit @space.bytes(address, size), edit rng, set_bit: @plan.seed.floor_mod(8))
+}
+
+// Uses up the leftovers at a block's new address. They only ever replace junk, so the bytes before
+// `from`, which the contract promises, stay as they are, and so do new bytes that are to be zero.
+fn Allocator.take_leftovers(edit self, address: Address, from: Size) fails Misuse {
+  if edit @leftovers is some(leftovers) and leftovers.swap_remove(address) is some(left) {
+    end = min(left.size, @space.size_of(address))
+    if from < end and @chooses(:dirty_contents) {
+      @space.bytes(address + from, end - from).copy_from(left[from..end])
+    }
+  }
 }
 
 // No byte is left zero, so that code which expects a zero never gets one by luck. The bit that

@@ -1,0 +1,162 @@
+// What a block finds at a reused address, once a test has asked for leftovers.
+import awkward { Address, Allocator, Choice, Misuse, Options, OutOfMemory, Quirk, check, ensure }
+import tasks
+
+fn keeping(take heap: Allocator = Allocator(0)) -> Allocator {
+  heap.keep_leftovers()
+  heap
+}
+
+fn bytes_of(numbers: [u64]) -> List<u8> { numbers.flat_map(number => copy number.le_bytes()[..]) }
+
+// Returns a new block that holds just these numbers.
+fn holding(edit heap: Allocator, numbers: [u64]) -> Address {
+  block = heap.allocate(8 * numbers.size)
+  heap.write(block, bytes_of(numbers))
+  block
+}
+
+fn next_block(edit heap: Allocator, size: Int) -> List<u8> {
+  copy heap.bytes(heap.allocate(size), size)
+}
+
+// Returns the bytes that a call adds to a block with seed 0, on a heap that keeps no leftovers.
+fn junk(call: Size, size: Int) -> List<u8> {
+  var heap = Allocator(0)
+  for _ in 1..call { _ = heap.allocate(0) }
+  next_block(edit heap, size)
+}
+
+test "freed blocks' bytes come back with their addresses, however often that's asked for" {
+  var heap = keeping()
+  (first, second) = (holding(edit heap, [1]), holding(edit heap, [2]))
+  heap.free(first)
+  heap.free(second)
+  if each(false, true) { heap.keep_leftovers() }
+
+  expect heap.bytes_in_use == 0 and heap.calls.size == 4
+  expect heap.load(first) fails Misuse.stale(_, :freed(3))
+  expect next_block(edit heap, 8) == bytes_of([2])
+  expect next_block(edit heap, 8) == bytes_of([1])
+  expect next_block(edit heap, 8) == junk(call: 7, size: 8)
+}
+
+test "an address that was given up before a test asked has no leftovers" {
+  var heap = Allocator(0)
+  (first, second) = (holding(edit heap, [1]), holding(edit heap, [2]))
+  heap.free(first)
+  heap.keep_leftovers()
+  heap.free(second)
+
+  expect next_block(edit heap, 8) == bytes_of([2])
+  expect next_block(edit heap, 8) == junk(call: 6, size: 8)
+  expect next_block(edit heap, 8) == junk(call: 7, size: 8)
+}
+
+test "only 64 bytes are kept, and they may be zero" {
+  var heap = keeping()
+  block = heap.allocate(100)
+  heap.write(block, [0; 100])
+  heap.free(block)
+  expect next_block(edit heap, 100) == List.filled(64, u8(0)) + junk(call: 3, size: 100)[64..]
+}
+
+test "leftovers that don't fit are gone" {
+  var heap = keeping()
+  heap.free(holding(edit heap, [7, 9]))
+  small = heap.allocate(8)
+  expect heap.load(small) == 7
+
+  heap.free(small)
+  expect next_block(edit heap, 16) == bytes_of([7]) + junk(call: 5, size: 16)[8..]
+}
+
+test "a copy of a heap starts with its leftovers, and goes on keeping its own" {
+  var heap = keeping()
+  heap.free(holding(edit heap, [7]))
+  var other = copy heap
+  block = other.allocate(8)
+  expect other.load(block) == 7
+
+  other.store(block, 8)
+  other.free(block)
+  expect next_block(edit other, 8) == bytes_of([8])
+  expect next_block(edit heap, 8) == bytes_of([7])
+}
+
+fn at(call: Size, quirks: [Quirk]) -> List<Choice> { quirks.map(quirk => Choice { call, quirk }) }
+
+test "a zeroed block is zero, whatever was left at its address" {
+  var heap = keeping()
+  block = holding(edit heap, [7])
+  heap.free(block)
+  expect heap.allocate_zeroed(8) == block and heap.load(block) == 0
+}
+
+test "a reused block is zero if its contents are normal, whatever was left at its address" {
+  var heap = keeping(Allocator.with_choices(0, at(3, [:immediate_reuse])))
+  block = holding(edit heap, [7])
+  heap.free(block)
+  expect heap.allocate(8) == block and heap.load(block) == 0
+}
+
+test "growing a block doesn't bring back the leftovers that didn't fit" {
+  choices = at(3, [:dirty_contents, :immediate_reuse]) + at(4, [:dirty_contents, :immediate_reuse])
+  var heap = keeping(Allocator.with_choices(0, choices))
+  heap.free(holding(edit heap, [7, 9]))
+  block = heap.resize(heap.allocate(8), 16)
+  expect heap.bytes(block, 16) == bytes_of([7]) + junk(call: 4, size: 8)
+}
+
+test "leftovers outlast a call that fails, and don't count toward the capacity" {
+  choices = at(3, Quirk.all) + at(4, [:dirty_contents, :immediate_reuse])
+  var heap = keeping(Allocator.with_choices(0, choices, capacity: 8))
+  block = holding(edit heap, [7])
+  heap.free(block)
+
+  expect heap.free(block) fails Misuse.stale(_, :freed(2))
+  expect heap.allocate(9) fails OutOfMemory { capacity: 8, .. }
+  expect heap.allocate(8) fails OutOfMemory { capacity: none, .. }
+  expect next_block(edit heap, 8) == bytes_of([7])
+}
+
+const magic = 0xC0FFEE
+
+fn trusts_magic(edit heap: Allocator, keeps_leftovers: Bool = true, clears: Bool = false) {
+  if keeps_leftovers { heap.keep_leftovers() }
+  object = heap.allocate(16)
+  heap.store(object, magic)
+  if clears { heap.store(object, 0) }
+  heap.free(object)
+  ensure(heap.load(heap.allocate(16)) != magic, "took a dead object for a live one")
+}
+
+test "trusting a leftover magic number is a finding, which fails again on its replay" {
+  verdict = check((edit heap) => trusts_magic(edit heap))
+  expect "{verdict}" == """
+    fails with seed 0: took a dead object for a live one
+      call 3, allocate(16, alignment: 8), filled the new bytes with junk
+        dirty_contents: the code assumes that fresh memory is zero
+      call 3, allocate(16, alignment: 8), reused the address that was last given up
+        immediate_reuse: the code assumes that an old address doesn't come back
+    """
+
+  :exposed(finding) = verdict else panic("the verdict was: {verdict}")
+  var replayed = finding.replay()
+  expect trusts_magic(edit replayed) fails awkward.Unmet {
+    message: "took a dead object for a live one",
+  }
+}
+
+test "the same test passes if it clears the number, or doesn't keep leftovers" {
+  expect check((edit heap) => trusts_magic(edit heap, clears: true)) == :passed
+  expect check((edit heap) => trusts_magic(edit heap, keeps_leftovers: false)) == :passed
+}
+
+test "a large block's leftovers don't hold on to its memory" {
+  options = Options { limits: tasks.Limits { memory: 16 << 20 } }
+  expect check((edit heap) => {
+    heap.keep_leftovers()
+    for _ in 0..100 { heap.free(heap.allocate(1 << 20)) }
+  }, options) == :passed
+}
