@@ -253,9 +253,16 @@ pub fn Allocator.resize(edit self, address: Address, size: Int) -> Address
   @check_room(size, replacing: old_size)
 
   @request(:resize(old_size, size), size)
+  moves = @chooses(if size > old_size { :move_on_growth } else { :move_on_shrink })
+
+  // What a block leaves behind is what it held before its size changed.
+  if moves { @leave_leftovers(address) }
   @resize_in_place(address, old_size, size)
-  quirk: Quirk = if size > old_size { :move_on_growth } else { :move_on_shrink }
-  if @chooses(quirk) { @move(address) } else { address }
+  if not moves { return address }
+
+  new_address = @move(address)
+  @take_leftovers(new_address, from: old_size)
+  new_address
 }
 
 // Ends a block. Its addresses mustn't be used again.

@@ -71,6 +71,30 @@ test "leftovers that don't fit are gone" {
   expect next_block(edit heap, 16) == bytes_of([7]) + junk(call: 5, size: 16)[8..]
 }
 
+test "a block that shrinks and moves leaves the bytes that it had before" {
+  var heap = keeping()
+  block = holding(edit heap, [7, 9])
+  expect heap.resize(block, 8) != block
+  expect heap.load(block) fails Misuse.stale(_, :moved(2))
+  expect heap.allocate(16) == block and heap.bytes(block, 16) == bytes_of([7, 9])
+}
+
+test "a block that grows and moves doesn't leave the bytes that it gained" {
+  var heap = keeping()
+  _ = heap.resize(holding(edit heap, [7]), 32)
+  expect next_block(edit heap, 32) == bytes_of([7]) + junk(call: 3, size: 32)[8..]
+}
+
+test "a block that moves onto leftovers keeps its own bytes, and gets them where it grew" {
+  var heap = keeping()
+  (dead, live) = (holding(edit heap, [1, 2, 3]), holding(edit heap, [7]))
+  heap.free(dead)
+
+  size = each(4, 8, 16, 32)
+  expect heap.resize(live, size) == dead
+  expect heap.bytes(dead, size) == (bytes_of([7, 2, 3]) + junk(call: 4, size: 24)[16..])[..size]
+}
+
 test "a copy of a heap starts with its leftovers, and goes on keeping its own" {
   var heap = keeping()
   heap.free(holding(edit heap, [7]))
