@@ -1,23 +1,7 @@
 import awkward { Allocator, Choice, Quirk }
-import random
-import ./model { Step, capacity, follow, refused_calls }
+import ./model { Step, capacity, follow, long_walk, refused_calls }
 
 type EarlyCall = Size where it <= 12
-
-// Generated lists are short, so this makes a long one.
-fn long_walk(seed: Int) -> List<Step> {
-  var rng = random.new(seed)
-  List.filled_by(300, _ => {
-    (pick, size) = (u8(rng.below(256)), u8(rng.below(60)))
-    match rng.below(7) {
-      0 => Step.allocate(size, rng.below(7))
-      1 => Step.allocate_zeroed(size, rng.below(7))
-      2 | 3 => Step.resize(pick, size)
-      4 => Step.write(pick, size, pick)
-      else => Step.free(pick)
-    }
-  })
-}
 
 test "every seed keeps the contract" (seed: Int, steps: List<Step>) {
   var heap = Allocator(seed, capacity)
@@ -28,6 +12,12 @@ test "the contract holds on a long walk" {
   seed = each(0..16)
   var heap = Allocator(seed, capacity)
   _ = follow(edit heap, long_walk(seed))
+}
+
+test "the contract holds with leftovers" (seed: Int, walk: Int) {
+  var heap = Allocator(seed, capacity)
+  heap.keep_leftovers()
+  _ = follow(edit heap, long_walk(walk))
 }
 
 test "any set of choices keeps the contract" (seed: Int, picks: List<(EarlyCall, Quirk)>) {

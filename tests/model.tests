@@ -1,5 +1,6 @@
 // A plain model of the contract in README.md. It's also a caller that relies on nothing else.
 import awkward { Address, Allocator, Choice, OutOfMemory }
+import random
 
 // Small enough that generated steps often run out of room.
 pub const capacity = 400
@@ -13,6 +14,21 @@ pub type Step =
   | resize(pick: u8, size: u8)
   | write(pick: u8, at: u8, byte: u8)
   | free(pick: u8)
+
+// Generated lists are short, so this makes a long one.
+pub fn long_walk(seed: Int) -> List<Step> {
+  var rng = random.new(seed)
+  List.filled_by(300, _ => {
+    (pick, size) = (u8(rng.below(256)), u8(rng.below(60)))
+    match rng.below(7) {
+      0 => Step.allocate(size, rng.below(7))
+      1 => Step.allocate_zeroed(size, rng.below(7))
+      2 | 3 => Step.resize(pick, size)
+      4 => Step.write(pick, size, pick)
+      else => Step.free(pick)
+    }
+  })
+}
 
 // A byte is none while the contract lets it be anything.
 data Block { address: Address, alignment: Int, bytes: List<u8?> }
