@@ -88,6 +88,9 @@ pub type Allocator {
   claim every i in 0..@vacated.size {
     every j in 0..i { @vacated[j] != @vacated[i] }
   }
+  claim every address: Address {
+    @space.has_used(address) or left_at(@leftovers, address).is_empty()
+  }
 
 // Returns an allocator whose awkward choices come from a seed. With seed 0, it's awkward at every
 // chance, and each other seed has its own mix. No seed refuses a request.
@@ -142,6 +145,10 @@ internal fn Allocator.following(take plan: Plan, capacity: Capacity) -> Allocato
 // From now on, a block that gives up its address leaves its first 64 bytes there, and the next
 // block at that address gets them in place of junk.
 pub fn Allocator.keep_leftovers(edit self) {
+  claim never panics
+  claim @keeps_leftovers() and identical(self, Allocator { ..old self, leftovers: @leftovers })
+  claim every address: Address { @leftovers_at(address) == (old self).leftovers_at(address) }
+
   if @leftovers is none { @leftovers = Map<Address, List<u8>>() }
 }
 
@@ -160,8 +167,12 @@ pub fn Allocator.allocate(edit self, size: Int, alignment: Int = 8) -> Address
     identical(self, old self)
   }
 
-  claim if succeeds { @is_filled_as_chosen(result, from: 0) }
+  claim if succeeds {
+    @is_filled_as_chosen(result, from: 0, (old self).leftovers_at(result))
+  }
+
   claim if succeeds { @is_placed_as_chosen(old self, result, alignment) }
+  claim @has_tracked_leftovers(old self)
 
   valid_alignment = @check_allocation(size, alignment)
   @request(:allocate(size, alignment), size)
@@ -191,6 +202,7 @@ pub fn Allocator.allocate_zeroed(edit self, size: Int, alignment: Int = 8) -> Ad
   }
 
   claim if succeeds { @is_placed_as_chosen(old self, result, alignment) }
+  claim @has_tracked_leftovers(old self)
 
   valid_alignment = @check_allocation(size, alignment)
   @request(:allocate_zeroed(size, alignment), size)
@@ -240,8 +252,10 @@ pub fn Allocator.resize(edit self, address: Address, size: Int) -> Address
   }
 
   claim @space.remembers(old @space)
+  claim @has_tracked_leftovers(old self)
   claim if succeeds and (old self).block_at(address) is some(before) {
-    @is_filled_as_chosen(result, from: before.contents.size)
+    left = if result == address { [] } else { (old self).leftovers_at(result) }
+    @is_filled_as_chosen(result, from: before.contents.size, left)
       and if @chose(if size > before.contents.size { :move_on_growth } else { :move_on_shrink }) {
         result != address and @is_placed_as_chosen(old self, result, before.alignment)
       } else {
@@ -279,6 +293,7 @@ pub fn Allocator.free(edit self, address: Address) fails Misuse {
 
   claim @space.agrees_except_at(old @space, address)
   claim if succeeds { @vacated == old @vacated + [address] }
+  claim @has_tracked_leftovers(old self)
 
   @leave_leftovers(address)
   block = @space.remove(address, :freed(@calls.size + 1))
@@ -380,7 +395,7 @@ fn Allocator.resize_in_place(edit self, address: Address, old_size: Size, size: 
     and @block_at(address) is some(after)
     and after.contents.size == size
     and keeps(before, after)
-  claim @is_filled_as_chosen(address, from: old_size)
+  claim @is_filled_as_chosen(address, from: old_size, left: [])
   claim @bytes_in_use == old @bytes_in_use - old_size + size
 
   @space.set_size(address, size)
@@ -523,6 +538,7 @@ spec fn Allocator.vacated_apart_from(self, taken: Address) -> [Address] {
 spec fn Allocator.is_unused(self, capacity: Capacity) -> Bool {
   @capacity == capacity
     and @calls.is_empty()
+    and not @keeps_leftovers()
     and every address: Address { not @space.has_used(address) }
 }
 
@@ -572,10 +588,35 @@ spec fn Allocator.chose(self, quirk: Quirk) -> Bool {
   @plan.is_awkward(Choice { call: @calls.size, quirk })
 }
 
-// Whether the bytes that the latest call added to a block are all junk, or else all zero.
-spec fn Allocator.is_filled_as_chosen(self, address: Address, from: Size) -> Bool {
+// Whether the bytes that the latest call added to a block are these leftovers and then junk, or
+// else all zero.
+spec fn Allocator.is_filled_as_chosen(self, address: Address, from: Size, left: [u8]) -> Bool {
   @block_at(address) is some(block) and every at in from..block.contents.size {
-    (block.contents[at] != 0) == @chose(:dirty_contents)
+    if @chose(:dirty_contents) and at < left.size {
+      block.contents[at] == left[at]
+    } else {
+      (block.contents[at] != 0) == @chose(:dirty_contents)
+    }
+  }
+}
+
+spec fn Allocator.keeps_leftovers(self) -> Bool { @leftovers is not none }
+
+spec fn Allocator.leftovers_at(self, address: Address) -> [u8] { left_at(@leftovers, address) }
+
+spec fn left_at(leftovers: Map<Address, List<u8>>?, address: Address) -> [u8] {
+  if leftovers is some(kept) and kept.get(address) is some(left) { left } else { [] }
+}
+
+// Whether this has the earlier allocator's leftovers, less those at an address that a block has
+// taken since, and with those of a block that has given one up, if they're being kept.
+spec fn Allocator.has_tracked_leftovers(self, earlier: Allocator) -> Bool {
+  @keeps_leftovers() == earlier.keeps_leftovers() and every address: Address {
+    @leftovers_at(address) == match (earlier.block_at(address), @block_at(address)) {
+      (some(gone), none) if @keeps_leftovers() => gone.contents.first_items(64)
+      (none, some(_)) => []
+      else => earlier.leftovers_at(address)
+    }
   }
 }
 
