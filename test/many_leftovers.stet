@@ -1,0 +1,41 @@
+// Tries leftovers at real sizes: from a million blocks, and from the largest one.
+import awkward { Allocator, Options, check, ensure }
+import tasks
+
+const block_count = 1_000_000
+
+fn recycles_a_million() {
+  var heap = Allocator(0)
+  heap.keep_leftovers()
+  blocks = List.filled_by(block_count, _ => heap.allocate(64))
+  for i, block in blocks {
+    heap.store(block + 56, i)
+    heap.free(block)
+  }
+
+  for i in reverse 0..block_count {
+    ensure(heap.load(heap.allocate(64) + 56) == i, "block {i} left nothing behind")
+  }
+}
+
+fn moves_the_largest_block() {
+  var heap = Allocator(0, capacity: 1 << 31)
+  heap.keep_leftovers()
+  block = heap.allocate_zeroed(1 << 31)
+  _ = heap.resize(block, 0)
+  zeros = heap.bytes(heap.allocate(100), 100).count(byte => byte == 0)
+  ensure(zeros == 64, "the largest block left {zeros} bytes behind")
+}
+
+fn frees_large_blocks(edit heap: Allocator) {
+  heap.keep_leftovers()
+  for _ in 0..100 { heap.free(heap.allocate(1 << 20)) }
+}
+
+fn main() {
+  recycles_a_million()
+  moves_the_largest_block()
+
+  verdict = check(frees_large_blocks, Options { limits: tasks.Limits { memory: 16 << 20 } })
+  ensure(verdict == :passed, "with leftovers from large blocks, a correct test {verdict}")
+}
