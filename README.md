@@ -32,6 +32,7 @@ The heap is simulated. An address is an Int, and memory is reached through the A
 | `free(address)` | Ends the block. Its address may be handed out again. |
 | `bytes(address, size)` | Returns part of a block, to read or to change in place. |
 | `write(address, bytes)`, `load(address)`, `store(address, n)` | Write bytes, or read or write an Int, at any address inside a block. |
+| `keep_leftovers()` | Lets a reused block start with what the last one left there (see below). |
 
 - An address is above 0, and is a multiple of the alignment, which is a power of two up to 2^29. It may need all of an Int's bits.
 - Blocks don't overlap, and the address just past a block's end isn't in another. A size may be 0.
@@ -47,7 +48,7 @@ Calls of `allocate`, `allocate_zeroed`, `resize` and `free` that succeed or are 
 
 | Quirk | When it's awkward | When it's normal |
 |-|-|-|
-| `dirty_contents` | No new byte is zero | All are zero |
+| `dirty_contents` | No new byte is zero, unless it's a leftover | All are zero |
 | `minimal_alignment` | A new address has the alignment that was asked for, and no more | It's also a multiple of 64 |
 | `falling_address` | A new address is below all the earlier ones | It's above them |
 | `move_on_shrink` | A resize to the same size or less moves the block | It stays |
@@ -58,7 +59,7 @@ Calls of `allocate`, `allocate_zeroed`, `resize` and `free` that succeed or are 
 No seed draws a refusal. Seed 0 makes every other choice awkward, and each other seed has its own mix. The same seed and calls give the same addresses and contents. To use a heap without `check`, call `Allocator(seed)`, `Allocator.normal()` or `Allocator.with_choices(seed, choices)`.
 
 Some habits aren't traced:
-- Junk is never what a freed block held. Code that only that would break passes.
+- Junk is never what a freed block held. Code that only that would break passes, unless its test keeps leftovers.
 - Even on the normal heap, addresses are near 2^61 and blocks are about 4 GiB apart, and a block is only sure to be aligned to 64, or to what was asked. Code that needs narrow addresses, neighboring blocks or more alignment may get `:fails_anyway`, or be blamed on the wrong assumption.
 - A heap can be copied, and the copy numbers its calls on from there. If both get similar calls under one number, a report quotes the heap's own, which may not be the one at fault.
 
@@ -119,6 +120,44 @@ These are its limits:
 - Only the requests on the test's own heap are counted, and leaks are judged only if that heap refused one. A copy is refused at the same number, so putting a copy back doesn't make a retry a new call.
 - A test may pass on a copy's refusal, even before its own heap gets to that request. If its own heap refused another size in that run, the failure has to reach `check` as an `OutOfMemory` that no type parameter hides, or it's a finding.
 
+## Keeping leftovers
+A real allocator often hands a freed block's bytes straight back. To find code that's fooled by that, have your test call `heap.keep_leftovers()`.
+
+```stet
+import local/awkward { Allocator, check, ensure }
+
+const magic = 0xC0FFEE
+
+fn trusts_magic(edit heap: Allocator) {
+  heap.keep_leftovers()
+  object = heap.allocate(16)
+  heap.store(object, magic)
+  heap.free(object)
+  ensure(heap.load(heap.allocate(16)) != magic, "took a dead object for a live one")
+}
+
+fn main() { Console.print("{check(trusts_magic)}") }
+```
+```text
+fails with seed 0: took a dead object for a live one
+  call 3, allocate(16, alignment: 8), filled the new bytes with junk
+    dirty_contents: the code assumes that fresh memory is zero
+  call 3, allocate(16, alignment: 8), reused the address that was last given up
+    immediate_reuse: the code assumes that an old address doesn't come back
+```
+It passes once it stores 0 over the number before the free.
+
+The call can't fail, gets no number, and changes nothing if it's repeated. From then on:
+- A block that's freed or moved leaves its first 64 bytes at its old address, as they were just before that call. An address that was given up earlier has no leftovers.
+- A block that gets that address by `immediate_reuse` has them in place of junk, at the same offsets. Those that it doesn't get are gone, even if it grows later.
+- They only ever replace junk. So `allocate_zeroed` still gives zeros, a block that moves there keeps its own bytes, and new bytes are zero if `dirty_contents` is normal at that call. That's why the report names both choices.
+- They change no address or call's number, and don't count toward `bytes_in_use` or the capacity. Like the allocator's other records, they do count toward a run's limit on memory. Reading a freed block is still a breach.
+- A copy of the heap starts with the same leftovers, and goes on keeping its own.
+
+These are its limits:
+- **Only 64 bytes are kept,** so it misses code that's only fooled by something further into a block.
+- **Leftovers may be zero,** so they can hide a habit that junk would show. Check your code both with them and without.
+
 ## Limits on a run
 Junk can make code loop or allocate without end. The capacity doesn't stop that, since it leaves out the allocator's records, which take about 100 bytes for each call. So each run has limits too.
 - **Memory** is limited to 2 GiB more than the capacity, which makes 3 GiB by default. To raise or lower that, set your own, as in `Options { limits: tasks.Limits { memory: 8 << 30 } }`. `Int.max_value()` lifts it.
@@ -143,7 +182,8 @@ These are **proved** of the allocator, for every seed, size and set of choices:
 - Allocating, resizing and freeing leave all other blocks alone. They fail only for a bad argument, a lack of capacity or a refusal. The first two change nothing, and a refusal only lists the call. A `free` is never refused. `bytes_in_use` is the live blocks' total, and never more than the capacity.
 - `bytes`, `write`, `load` and `store` succeed exactly when their range is inside a live block. `bytes` and `load` read that block's bytes. `write` and `store` change just the bytes in their range, or nothing if they fail. A stored number loads back the same, and its lowest byte comes first.
 - Each call is awkward or normal just as its choices and the table of quirks say, except that reuse overrides the other two quirks of an address, and a refusal overrides them all. `Allocator(0)` makes every choice but a refusal awkward, `normal` none, and `with_choices` just those that it's given. No seed refuses a request.
-- Allocating, resizing, freeing, `write`, `load` and `store` never panic, unless the heap runs out of new addresses, of which it has about 2^29. This supposes that the machine has the memory.
+- A new heap keeps no leftovers, and `keep_leftovers` only turns them on. From then on, a block that's freed or moved leaves the first 64 bytes that it held before the call, and they stay until a block takes that address. If `dirty_contents` is awkward there, that block's new bytes are those leftovers as far as they reach, and none of the rest is zero. A block that grows in place gets none.
+- Allocating, resizing, freeing, `keep_leftovers`, `write`, `load` and `store` never panic, unless the heap runs out of new addresses, of which it has about 2^29. This supposes that the machine has the memory.
 
 These are **proved** of `check`, about the runs that it makes:
 - It returns `:passed` exactly when no run failed, and only after a run on the normal heap and one with each seed.
@@ -169,7 +209,8 @@ The compiler checks that the allocator uses no clock, randomness or other input,
 - that a repeatable failure always gets a finding or an overrun, and never `:unrepeatable`. The search is also tried on every possible test of four choices.
 - that the search ends soon after a test stops failing
 - which choices a seed other than 0 draws, that junk takes every value but zero, and that a seed means the same in every release
+- that keeping leftovers changes no address, and none of the junk that they don't replace, against a plain model, and that a copy of a heap keeps its own
 - edits through `bytes`, other than those that `write` and `store` make
 - which `Misuse` a breach fails with, the call that a finding quotes, and the words of a report
 - the default capacity, alignment and seeds, that freed memory is given back, and that a resize costs in proportion to the bytes that it adds or drops
-- that correct code passes from end to end, with or without refusals, against a plain model of the contract, and that under a tight limit on memory it's never said to assume anything
+- that correct code passes from end to end, with or without refusals or leftovers, against a plain model of the contract, and that under a tight limit on memory it's never said to assume anything
