@@ -179,25 +179,28 @@ goes over a limit with seed 0: the work used up its CPU time
 These are **proved** of the allocator, for every seed, size and set of choices:
 - A new block has the size and alignment that were asked for, is zero if that was asked for, and overlaps no other.
 - A resize keeps the bytes that fit, and a move keeps the alignment. A block keeps the number of the call that allocated it.
-- Allocating, resizing and freeing leave all other blocks alone. They fail only for a bad argument, a lack of capacity or a refusal. The first two change nothing, and a refusal only lists the call. A `free` is never refused. `bytes_in_use` is the live blocks' total, and never more than the capacity.
+- Allocating, resizing and freeing leave all other blocks alone. `bytes_in_use` is the live blocks' total, and never more than the capacity.
+- Those calls fail exactly when an argument is bad, the request doesn't fit, or it's refused. A call that fails changes nothing, except that a refused one is listed. A `free` is never refused.
 - `bytes`, `write`, `load` and `store` succeed exactly when their range is inside a live block. `bytes` and `load` read that block's bytes. `write` and `store` change just the bytes in their range, or nothing if they fail. A stored number loads back the same, and its lowest byte comes first.
 - Each call is awkward or normal just as its choices and the table of quirks say, except that reuse overrides the other two quirks of an address, and a refusal overrides them all. `Allocator(0)` makes every choice but a refusal awkward, `normal` none, and `with_choices` just those that it's given. No seed refuses a request.
-- A new heap keeps no leftovers, and `keep_leftovers` only turns them on. From then on, a block that's freed or moved leaves the first 64 bytes that it held before the call, and they stay until a block takes that address. If `dirty_contents` is awkward there, that block's new bytes are those leftovers as far as they reach, and none of the rest is zero. A block that grows in place gets none.
+- A heap keeps no leftovers until you call `keep_leftovers`, which changes nothing else. From then on, a block that's freed or moved leaves the first 64 bytes that it held before the call. They stay until a block takes that address.
+- That block gets the leftovers wherever it would have had junk, as far as they reach. So a zeroed block gets none, and nor does one whose `dirty_contents` is normal. A block that grows in place gets none either.
 - Allocating, resizing, freeing, `keep_leftovers`, `write`, `load` and `store` never panic, unless the heap runs out of new addresses, of which it has about 2^29. This supposes that the machine has the memory.
 
-These are **proved** of `check`, about the runs that it makes:
+These are **proved** of `check`, about the runs that it asks for:
 - It returns `:passed` exactly when no run failed, and only after a run on the normal heap and one with each seed.
-- It returns `:passed` only if, for each request that `refusals` covers in those runs, a run passed on the same heap set to refuse that call's number. That the test gets as far as the call again is only tested.
-- No run's heap is set to refuse more than one call. None is set to refuse any unless you ask, or until the test has passed on the normal heap and with every seed.
+- Before it returns `:passed`, it takes each request that `refusals` covers in those runs, and reruns the test on the same heap, set to refuse the call with that number. That the test gets as far as the call again is only tested.
+- A run's heap is set to refuse one call at most. That only happens if you ask, and once the test has passed on the normal heap and with every seed.
 - It returns `:fails_anyway` only if a run on the normal heap failed, and any other verdict only if one passed.
 - Every run is given your limits. Unless you set one on memory, that's 2 GiB more than the capacity.
 - A finding's failure never comes from a run that was counted as going over a limit, and an overrun's always does. Telling those runs from the others is only tested.
-- A verdict has more than three choices only if a run on the seed's own heap, with or without a refusal, failed within its limits. An overrun has none only if its replay went over a limit with that failure, and the search needed a fourth choice.
-- The search ends on choices with which a run failed, and without each of which a run passed. Apart from stopping at a fourth choice, it gives up only if it never saw the test fail, or saw it both fail and pass with the same choices.
+- A verdict names more than three choices only if a run on the seed's own heap, with or without a refusal, failed within its limits.
+- An overrun names no choices only if its replay went over a limit with that failure, and the search needed a fourth choice.
+- If the search picks some choices, it saw the test fail with them, and pass without each one. It gives up only at a fourth choice, or if it never saw the test fail, or saw it both fail and pass with the same choices. That each of its runs gets the choices that it asked for is only tested.
 
 **Checked on every call, and proved to be checked:** `check` returns a finding, or an overrun that has choices, only after the test has failed five times on its `replay()`, and passed five times with each one of its choices returned to normal. A test that fails at random can still get one, about once in 1,000 checks at worst.
 
-The proofs about `check` stop at the test. They take each run's result as given, don't say that a check ends, and suppose that the test doesn't itself call `check`. They're made for this package's own uses of it, which differ from yours in the test and its type of failure.
+The proofs about `check` don't look inside a run. So it's only tested that a run gives your test the right heap and limits, and reports its result and its calls truly. The proofs don't say that a check ends, or that it finds the cause of a failure, and they suppose that the test doesn't itself call `check`. They're made for this package's own uses of it, which differ from yours in the test and its type of failure.
 
 The compiler checks that the allocator uses no clock, randomness or other input, so the same seed and calls give the same addresses and contents.
 
@@ -211,6 +214,7 @@ The compiler checks that the allocator uses no clock, randomness or other input,
 - which choices a seed other than 0 draws, that junk takes every value but zero, and that a seed means the same in every release
 - that keeping leftovers changes no address, and none of the junk that they don't replace, against a plain model, and that a copy of a heap keeps its own
 - edits through `bytes`, other than those that `write` and `store` make
-- which `Misuse` a breach fails with, the call that a finding quotes, and the words of a report
+- that a breach fails with the right `Misuse`, and a request that doesn't fit with an `OutOfMemory` that has the capacity, unlike a refusal's
+- the call that a finding quotes, and the words of a report
 - the default capacity, alignment and seeds, that freed memory is given back, and that a resize costs in proportion to the bytes that it adds or drops
 - that correct code passes from end to end, with or without refusals or leftovers, against a plain model of the contract, and that under a tight limit on memory it's never said to assume anything
