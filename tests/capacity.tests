@@ -1,5 +1,5 @@
 // What a check says when a habit fills the heap's capacity.
-import awkward { Allocator, Choice, Options, OutOfMemory, Verdict, check, ensure }
+import awkward { Address, Allocator, Choice, Options, OutOfMemory, Overrun, Verdict, check, ensure }
 
 // Frees each buffer only if a flag that it never set is zero.
 fn pins(edit heap: Allocator, count: Size, size: Size) {
@@ -74,4 +74,97 @@ test "a test that looks for blocks that are left gets the habit named" {
   )
 
   expect blames_junk(verdict, "a buffer is left", 1)
+}
+
+type Request = allocate | allocate_zeroed | resize
+
+// What a test does with the `OutOfMemory`.
+type Passing = as_is | after_cleaning_up | same_words | more_words | another_capacity
+
+// A test that asks for `size` bytes too many if its first `flag_count` blocks are all dirty.
+data Glutton {
+  flag_count: FlagCount,
+  size: Excess,
+  request: Request,
+  is_on_copy: Bool,
+  passing: Passing,
+}
+
+type FlagCount = Int where 1 <= it <= 6
+type Excess = Int where it > 64
+
+fn Glutton.run(self, edit heap: Allocator) {
+  flags = List.filled_by(@flag_count, _ => heap.allocate(8))
+  if flags.any(flag => heap.load(flag) == 0) { return }
+
+  var other = copy heap
+  edit asked = if @is_on_copy { other } else { heap }
+  _ = @ask(edit asked, flags[0]) catch OutOfMemory(lack) {
+    if @passing == :after_cleaning_up {
+      for flag in flags { asked.free(flag) }
+    }
+
+    if @passing is :as_is | :after_cleaning_up { fail lack }
+    return ensure(false, @words())
+  }
+}
+
+fn Glutton.ask(self, edit heap: Allocator, block: Address) -> Address {
+  match @request {
+    :allocate => heap.allocate(@size)
+    :allocate_zeroed => heap.allocate_zeroed(@size)
+    :resize => heap.resize(block, @size)
+  }
+}
+
+fn Glutton.words(self) -> Text {
+  start = "a block of {@size} bytes doesn't fit in the capacity of"
+  match @passing {
+    :as_is | :after_cleaning_up | :same_words => "{start} 64"
+    :more_words => "can't load: {start} 64"
+    :another_capacity => "{start} 640"
+  }
+}
+
+test "the search stops just if it needs a fourth choice, and the lack of capacity was passed on" (
+  glutton: Glutton,
+  is_generic: Bool,
+) {
+  options = Options { capacity: 64 }
+  verdict = if is_generic {
+    check_generically((edit heap) => glutton.run(edit heap), options)
+  } else {
+    check((edit heap) => glutton.run(edit heap), options)
+  }
+
+  if glutton.flag_count <= 3 or glutton.passing is :more_words | :another_capacity {
+    expect blames_junk(verdict, glutton.words(), glutton.flag_count)
+  } else {
+    expect verdict
+      == :over_limit(Overrun { seed: 0, capacity: 64, culprits: [], failure: glutton.words() })
+  }
+}
+
+// Runs out of capacity if it's refused a request after `count` dirty blocks.
+fn overreacts(edit heap: Allocator, count: Size) {
+  flags = List.filled_by(count, _ => heap.allocate(8))
+  _ = heap.allocate(8) catch OutOfMemory(_) {
+    if flags.any(flag => heap.load(flag) == 0) { return }
+    heap.allocate(65)
+  }
+}
+
+test "a refusal counts among the choices that fill the capacity, and is in the replay" {
+  options = Options { capacity: 64, refusals: 1000 }
+  expect check((edit heap) => overreacts(edit heap, 2), options) is :exposed(finding)
+    and finding.choices().map(choice => choice.quirk)
+      == [:dirty_contents, :dirty_contents, :refusal]
+
+  verdict = check((edit heap) => overreacts(edit heap, 3), options)
+  expect verdict is :over_limit(_)
+  :over_limit(overrun) = verdict else return
+  expect overrun.culprits.is_empty() and overrun.refused_call == 4
+
+  var replayed = overrun.replay()
+  expect overreacts(edit replayed, 3) fails OutOfMemory { size: 65, capacity: 64 }
 }
