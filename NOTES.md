@@ -19,7 +19,8 @@
 ## Other rules
 - A check reports one finding, from the first seed that fails. If several choices each break the test, it favors the earliest call.
 - Any failure counts during the search. The one that's reported is from the final set of choices, and may differ from the first. If the five runs of that set fail in different ways, the first of them decides between `:exposed` and `:over_limit`.
-- If the seed's run stayed within its limits, the search doesn't stop at a fourth choice, so `:over_limit` can then name more than three.
+- If the seed's run stayed within its limits and didn't fail for a lack of capacity, the search doesn't stop at a fourth choice, so `:over_limit` can then name more than three.
+- A failure counts as a lack of capacity if it has the words of one for the check's own capacity, whatever the size. A request that doesn't fit leaves no trace on the heap, and may have been made on a copy.
 - A limit on memory of exactly 2^48 counts as not set, since it's the default of `tasks.Limits`.
 - A panic is reported as "the work panicked". Its own message goes to the log.
 - Addresses come back in the opposite order to the one they were given up in. One that's misaligned for a block isn't skipped for an earlier one.

@@ -68,7 +68,7 @@ Some habits aren't traced:
 |-|-|
 | `:passed` | The test passed on the normal heap and with every seed. A habit that only some junk breaks can be missed, and more seeds make that less likely. |
 | `:exposed(finding)` | It fails with `finding.culprits` awkward, and passes if any one of them is normal. `finding.replay()` gives that heap again. |
-| `:over_limit(overrun)` | The same, but its failure is going over a limit on time or memory, so no assumption is named. It may have no choices (see below). |
+| `:over_limit(overrun)` | The same, but its failure is going over a limit on time or memory, so no assumption is named. It has no choices if it takes more than three to go over a limit or fill the capacity (see below). |
 | `:fails_anyway(failure)` | It fails on the normal heap, as code that reads a freed block does, or goes over a limit there. |
 | `:unrepeatable(failure)` | It gave different results for the same choices. |
 
@@ -170,7 +170,9 @@ goes over a limit with seed 0: the work used up its CPU time
   the code may be running away, or the limit may be too tight
 ```
 - Like a finding, an `Overrun` has a `seed`, a `failure`, `culprits`, `choices()` and `replay()`. A replay is only a heap, and has no limits of its own.
-- If the seed's run went over a limit and the search comes to need a fourth choice, it stops. The overrun then has that run's failure and no choices, and its replay is the seed's own heap. A refusal counts among the three choices, and that replay has the run's refusal too, whose number is `refused_call`.
+- If the seed's run went over a limit, or failed for a real lack of capacity, and the search comes to need a fourth choice, it stops. The overrun then has that run's failure and no choices, and its replay is the seed's own heap. A refusal counts among the three choices, and that replay has the run's refusal too, whose number is `refused_call`.
+- A lack of capacity that takes three choices or fewer is still a finding. Your test may pass on the `OutOfMemory`, or any failure with exactly its words. **A reworded one is searched in full,** which can take hours if a habit fills the capacity bit by bit.
+- To get such a habit named, make the test fail the first time that it bites. For a leak, end with `ensure(heap.bytes_in_use == 0, "a buffer is left")`, and one choice is then enough.
 - If your test calls `tasks.isolated` itself, the limit on memory may stop just that call. Let its `StopReport` pass on to `check`. If you turn it into another failure, or hide it behind a type parameter, it counts as your test's own, so correct code may be said to assume something.
 - A heap panics at its 2^29th new address, which takes a limit on memory of over 32 GiB. That counts as an ordinary panic, so correct code may be blamed for it too.
 - **`stet test` keeps the memory of each stopped run until the test ends,** and a check stops ten or more. So if the code may run away there, set a smaller limit, such as `memory: 256 << 20`. A built program gets the memory back after each run.
@@ -193,9 +195,9 @@ These are **proved** of `check`, about the runs that it asks for:
 - A run's heap is set to refuse one call at most. That only happens if you ask, and once the test has passed on the normal heap and with every seed.
 - It returns `:fails_anyway` only if a run on the normal heap failed, and any other verdict only if one passed.
 - Every run is given your limits. Unless you set one on memory, that's 2 GiB more than the capacity.
-- A finding's failure never comes from a run that was counted as going over a limit, and an overrun's always does. Telling those runs from the others is only tested.
-- A verdict names more than three choices only if a run on the seed's own heap, with or without a refusal, failed within its limits.
-- An overrun names no choices only if its replay went over a limit with that failure, and the search needed a fourth choice.
+- A finding's failure never comes from a run that was counted as going over a limit, and that of an overrun with choices always does. Telling those runs from the others is only tested.
+- A verdict names more than three choices only if a run on the seed's own heap, with or without a refusal, failed within its limits, and not for what was counted as a lack of capacity.
+- An overrun names no choices only if its replay had that failure, which was counted as a limit or a lack of capacity, and the search needed a fourth choice.
 - If the search picks some choices, it saw the test fail with them, and pass without each one. It gives up only at a fourth choice, or if it never saw the test fail, or saw it both fail and pass with the same choices. That each of its runs gets the choices that it asked for is only tested.
 
 **Checked on every call, and proved to be checked:** `check` returns a finding, or an overrun that has choices, only after the test has failed five times on its `replay()`, and passed five times with each one of its choices returned to normal. A test that fails at random can still get one, about once in 1,000 checks at worst.
@@ -209,6 +211,7 @@ The compiler checks that the allocator uses no clock, randomness or other input,
 - how a run with a refusal is judged: which failures pass the refusal on, when a leak fails it, and which call that names
 - the order in which requests are refused, and that no later ones are
 - that the limits stop a run, and that just those stops count as going over a limit
+- which failures count as a lack of capacity
 - that a repeatable failure always gets a finding or an overrun, and never `:unrepeatable`. The search is also tried on every possible test of four choices.
 - that the search ends soon after a test stops failing
 - which choices a seed other than 0 draws, that junk takes every value but zero, and that a seed means the same in every release

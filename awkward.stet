@@ -27,8 +27,8 @@ pub type Culprit = verdict.Culprit
 // With this many repeats, a test that fails at random gets a finding once in 1,024 checks at most.
 const confirmations = 5
 
-// A limit that takes more choices than this to reach was probably filled bit by bit. Listing them
-// all could take thousands of runs, and wouldn't point at any one call.
+// A limit or a capacity that takes more choices than this to reach was probably filled bit by bit.
+// Listing them all could take thousands of runs, and wouldn't point at any one call.
 const max_choices_over_limit = 3
 
 // By default, a run may use this much more memory than the capacity, for the allocator's records
@@ -276,7 +276,12 @@ fn narrow_down<E: Shown>(
   }
 
   (capacity, limits) = (options.capacity, options.limits_on_run())
-  max_choices: Size? = if failure.is_over_limit { max_choices_over_limit } else { none }
+  max_choices: Size? = if failure.is_over_limit or failure.lacks_capacity {
+    max_choices_over_limit
+  } else {
+    none
+  }
+
   outcome = search.isolate(max_choices, (end, kept) => {
     heap = Allocator.following(Plan.searched(seed, refused_call, end, kept), capacity)
     run(subject, heap, limits, judges_leaks) is :failed(_)
@@ -295,8 +300,9 @@ fn narrow_down<E: Shown>(
 
 type Run = passed(List<Call>) | failed(Failure)
 
-// The text can't show whether a limit was the cause, since a test may fail with any words.
-data Failure { text: Text, is_over_limit: Bool = false }
+// The text can't show whether a limit was the cause, since a test may fail with any words. But a
+// lack of capacity is known by its words, since the test may pass on just those.
+data Failure { text: Text, is_over_limit: Bool = false, lacks_capacity: Bool = false }
 
 // Runs the test on a copy of a heap. A leak can only fail it if a request was refused.
 fn run<E: Shown>(
@@ -316,7 +322,10 @@ fn run<E: Shown>(
       text = "{failure}"
       is_passed_on = may_refuse
         and (failure is OutOfMemory { capacity: none, .. } or has_refusals_words(text, own_heap))
-      if not is_passed_on { return Run.failed(Failure { text }) }
+      if not is_passed_on {
+        lacks_capacity = has_out_of_memory_words(text, heap.capacity)
+        return Run.failed(Failure { text, lacks_capacity })
+      }
     }
 
     if judges_leaks
@@ -342,8 +351,13 @@ fn run<E: Shown>(
 fn has_refusals_words(text: Str, heap: Allocator) -> Bool {
   refusals = heap.refusals()
   if not refusals.is_empty() { return refusals.any(refusal => "{refusal}" == text) }
+  has_out_of_memory_words(text, capacity: none)
+}
+
+// Whether a failure has the words of an `OutOfMemory` with this capacity, and of any size.
+fn has_out_of_memory_words(text: Str, capacity: Capacity?) -> Bool {
   text.words().any(
-    word => word.to_int() is some(size) and size >= 0 and "{OutOfMemory.refusal(size)}" == text
+    word => word.to_int() is some(size) and size >= 0 and "{OutOfMemory { size, capacity }}" == text
   )
 }
 
@@ -466,7 +480,7 @@ spec fn failed_on(heap: Allocator, text: Text) -> Bool {
 
 spec fn failed_within_limits(heap: Allocator) -> Bool {
   any run(_, given, _, _) returned :failed(failure) {
-    identical(given, heap) and not failure.is_over_limit
+    identical(given, heap) and not failure.is_over_limit and not failure.lacks_capacity
   }
 }
 
@@ -495,7 +509,7 @@ spec fn is_confirmed(given: Verdict, seed: Int, capacity: Capacity) -> Bool {
 }
 
 // Whether a verdict names no choices, and has the failure with which this seed's own heap went over
-// a limit, along with that run's refusal.
+// a limit or its capacity, along with that run's refusal.
 spec fn is_seeds_overrun(given: Verdict, seed: Int, capacity: Capacity) -> Bool {
   given is :over_limit(overrun)
     and overrun.seed == seed
@@ -504,7 +518,7 @@ spec fn is_seeds_overrun(given: Verdict, seed: Int, capacity: Capacity) -> Bool 
     and any run(_, heap, _, _) returned :failed(failure) {
       identical(heap, Allocator.seeded(seed, overrun.refused_call, capacity))
         and failure.text == overrun.failure
-        and failure.is_over_limit
+        and (failure.is_over_limit or failure.lacks_capacity)
     }
 }
 

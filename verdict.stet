@@ -6,7 +6,8 @@ import ./plan { Choice }
 pub type Verdict =
   | passed
   | exposed(Finding)
-  // The test went over a limit. Either its code or the allocator may have used that up.
+  // The test went over a limit. Either its code or the allocator may have used that up. The
+  // capacity counts as a limit if it takes more than three choices to fill.
   | over_limit(Overrun)
   // The test fails with every choice normal, so no choice is to blame.
   | fails_anyway(Text)
@@ -20,7 +21,7 @@ pub data Finding { seed: Int, capacity: Capacity, culprits: List<Culprit>, failu
 // them is normal. Unlike a Finding, this doesn't show that the code assumes anything.
 //
 // There are no culprits if the search stopped early. The failure is then from the seed's own heap,
-// with `refused_call` refused if there is one.
+// with `refused_call` refused if there is one, and it may also be a lack of capacity.
 pub data Overrun {
   seed: Int,
   capacity: Capacity,
