@@ -1,6 +1,7 @@
 # Notes
 
 ## Open questions
+- Should the default limit on memory be higher for the largest capacity? Resizing alone mustn't reach it, but it still can if a block of almost exactly 2 GiB is shrunk by a few hundred KiB or less at a time, while others take up all that it drops. Stet can only give a list's memory back by copying it, and that block and 2 GiB in use make the whole 4 GiB. I kept the limit, and README.md gives the exception.
 - The ticket on leftovers gives them to any block that reuses an address, but rules 1, 2 and 5 outrank it. So `allocate_zeroed` still gives zeros, a block that moves keeps its own bytes, and new bytes are zero if `dirty_contents` is normal at that call. A finding about leftovers therefore names `dirty_contents` as well as `immediate_reuse`. Is that acceptable, or should rule 5 give way, so that reuse alone shows them?
 
 ## What must always hold
@@ -15,6 +16,7 @@
 9. Unless I ask for refusals, nothing is refused, and they make no difference to a verdict.
 10. Unless my test asks for leftovers, they make no difference to an address, a block's contents or a verdict.
 11. For the same seed and calls, keeping leftovers changes no address, no call's number and no `bytes_in_use`.
+12. However I resize blocks within the capacity, that alone doesn't reach the default limit on memory, apart from README.md's one exception. A resize costs in proportion to the bytes that it adds or drops.
 
 ## Other rules
 - A check reports one finding, from the first seed that fails. If several choices each break the test, it favors the earliest call.

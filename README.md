@@ -163,6 +163,8 @@ Junk can make code loop or allocate without end. The capacity doesn't stop that,
 - **Memory** is limited to 2 GiB more than the capacity, which makes 3 GiB by default. To raise or lower that, set your own, as in `Options { limits: tasks.Limits { memory: 8 << 30 } }`. `Int.max_value()` lifts it.
 - **Time** has no limit unless you set one, as in `tasks.Limits { cpu: :total(1s) }`. That leaves the limit on memory as it was.
 
+**A byte in use takes 4/3 of a byte of memory at worst,** however its block was resized, and a block can take about 200 bytes more than that. While a block shrinks, it may be held twice, which makes 7/3 for that one block. So resizing within the capacity doesn't by itself reach the default limit. The one exception is a block of almost exactly 2 GiB that's shrunk in small steps, with the largest capacity kept full. It can't be copied then, so it may keep all of its memory, and the run may reach the limit.
+
 A limit also counts the allocator's own work, and an awkward heap does more. Nobody can tell whether that or your code used it up, so the verdict is `:over_limit`:
 ```text
 goes over a limit with seed 0: the work used up its CPU time
@@ -219,5 +221,5 @@ The compiler checks that the allocator uses no clock, randomness or other input,
 - edits through `bytes`, other than those that `write` and `store` make
 - that a breach fails with the right `Misuse`, and a request that doesn't fit with an `OutOfMemory` that has the capacity, unlike a refusal's
 - the call that a finding quotes, and the words of a report
-- the default capacity, alignment and seeds, that freed memory is given back, and that a resize costs in proportion to the bytes that it adds or drops
+- the default capacity, alignment and seeds, that freed memory is given back, how much memory a byte in use takes, and that a resize costs in proportion to the bytes that it adds or drops
 - that correct code passes from end to end, with or without refusals or leftovers, against a plain model of the contract, and that under a tight limit on memory it's never said to assume anything

@@ -398,8 +398,8 @@ fn Allocator.resize_in_place(edit self, address: Address, old_size: Size, size: 
   claim @is_filled_as_chosen(address, from: old_size, left: [])
   claim @bytes_in_use == old @bytes_in_use - old_size + size
 
-  @space.set_size(address, size)
   @bytes_in_use += size - old_size
+  @space.set_size(address, size, in_use: @bytes_in_use)
   if size > old_size { @dirty(address + old_size, size - old_size) }
 }
 

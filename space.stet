@@ -15,6 +15,10 @@ const middle_slot = 1 << 29
 pub const offset_limit = 1 << 30
 pub const max_size = 1 << 31
 
+// By default, a run with the largest capacity may hold this much in blocks, and have a little left
+// for the allocator's records.
+const max_memory = 2 * max_size - (512 << 10)
+
 pub type Address = Int
 pub type Offset = Int where 0 <= it < offset_limit
 pub type Alignment = u32 where 1 <= it <= offset_limit / 2 and it.is_power_of_two()
@@ -47,10 +51,10 @@ Misuse is Shown {
 
 pub fn hex(address: Address) -> Text { "0x{u64.wrap(address).hex(1)}" }
 
-// What a block takes with it when it moves. `peak_size` is the most that it has been shrunk from
-// since it last gave real memory back, and `origin` is the number of the call that allocated it.
+// What a block takes with it when it moves. Once it has been resized, `room` is the most real
+// memory that its contents may hold. `origin` is the number of the call that allocated it.
 // The two narrow fields keep a slot small, since slots count toward a run's limit on memory.
-pub data Block { contents: List<u8>, alignment: Alignment, peak_size: u32 = 0, origin: Size = 0 }
+pub data Block { contents: List<u8>, alignment: Alignment, room: u32 = 0, origin: Size = 0 }
   where contents.size <= max_size
 
 // A slot remembers a block that has left it, so that a stale address can be told from a wild one.
@@ -114,8 +118,9 @@ pub fn Space.remove(edit self, address: Address, ending: Ending) -> Block fails 
   replace(edit slot.block, Block { contents: [], alignment: 1 })
 }
 
-// Shortens a block, or lengthens it with zeros, and leaves it where it is.
-pub fn Space.set_size(edit self, address: Address, size: Size) fails Misuse {
+// Shortens a block, or lengthens it with zeros, and leaves it where it is. `in_use` is the total
+// size that the live blocks will then have.
+pub fn Space.set_size(edit self, address: Address, size: Size, in_use: Size) fails Misuse {
   require size <= max_size
   claim fails == ((old self).block_at(address) is none)
   claim if (old self).block_at(address) is some(before) {
@@ -128,19 +133,48 @@ pub fn Space.set_size(edit self, address: Address, size: Size) fails Misuse {
 
   claim @agrees_except_at(old self, address)
 
-  edit block = @slots[@find_start(address)].block
-  if size >= block.contents.size { block.contents.grow_to(size, 0) } else { block.shrink(size) }
+  index = @find_start(address)
+  edit block = @slots[index].block
+  block.room = max(block.room, u32(block.contents.size))
+  if size >= block.contents.size { return block.grow(size) }
+
+  // Giving real memory back copies the block, so that waits until a quarter of its room is unused.
+  // It isn't worth doing for a block that never took more than its slot's own 64 bytes. And the
+  // old room is held during the copy, so a block of the largest size may have to wait for space.
+  block.contents.truncate(size)
+  room = Int(block.room)
+  if 4 * size < 3 * room and room > 64 and room + in_use <= max_memory { @give_back_room(index) }
 }
 
-// Giving real memory back copies the block, so that waits until it has lost half of its bytes.
-// It isn't worth doing for a block that never took more than its slot's own 64 bytes.
-fn Block.shrink(edit self, size: Size) {
-  @peak_size = max(@peak_size, u32(@contents.size))
-  @contents.truncate(size)
-  if size <= @peak_size / 2 and @peak_size > 64 {
-    @contents.shrink_to_fit()
-    @peak_size = 0
+// A full block gets an eighth more room, since a list that doubled could fill a run's limit on
+// memory. It gets less near the largest size, so that its room and a copy stay under twice that.
+fn Block.grow(edit self, size: Size) {
+  require size <= max_size
+
+  room = Int(@room)
+  if size > room {
+    @room = u32(max(size, room + min(room / 8, (max_size - room) / 2)))
   }
+
+  @contents.reserve_exact(Int(@room) - @contents.size)
+  @contents.grow_to(size, 0)
+}
+
+// Copies the block in this slot to memory of just its size.
+fn Space.give_back_room(edit self, index: Size) {
+  size = @slots[index].block.contents.size
+
+  // The default limit on memory can't hold both a huge block's copy and the others' spare room.
+  // They have fewer bytes than it does, so copying them too is still in proportion.
+  if size > max_size / 2 {
+    for other, edit slot in @slots {
+      if other != index { slot.block.contents.shrink_to_fit() }
+    }
+  }
+
+  edit block = @slots[index].block
+  block.contents.shrink_to_fit()
+  block.room = u32(size)
 }
 
 // Returns the size of the block that starts at this address.

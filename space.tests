@@ -58,7 +58,7 @@ test "resizing takes work in proportion to the bytes that it adds and drops" (
       for i in 0..40 {
         size = max(0, (1 << power) + Int(if i % 2 == 0 { first } else { second }))
         changed += (size - space.size_of(block)).abs()
-        space.set_size(block, size)
+        space.set_size(block, size, in_use: size)
       }
     }
   })

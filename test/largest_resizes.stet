@@ -23,7 +23,20 @@ fn ensure_passes(size: Size, other_count: Size, step: Size) {
   ensure(verdict == :passed, "moving {size} bytes by {step} to {other_count} others {verdict}")
 }
 
+// Shrinks the largest block, fills the capacity again, and then trims just one more byte.
+fn trims_the_largest(edit heap: Allocator, first_size: Size) {
+  block = heap.resize(heap.allocate_zeroed(capacity), first_size)
+  _ = heap.allocate_zeroed(capacity - first_size)
+  _ = heap.resize(block, first_size - 1)
+}
+
 fn main() {
+  for eighths in 4..=8 {
+    options = Options { seeds: [0], capacity }
+    verdict = check((edit heap) => trims_the_largest(edit heap, capacity / 8 * eighths), options)
+    ensure(verdict == :passed, "trimming a byte from {eighths}/8 of the largest block {verdict}")
+  }
+
   ensure_passes(size: capacity, other_count: 1, step: 1 << 20)
   ensure_passes(size: 1900 << 20, other_count: 100, step: 1 << 14)
   ensure_passes(size: 1300 << 20, other_count: 1, step: 1 << 14)
