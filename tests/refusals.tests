@@ -312,6 +312,34 @@ test "a test may pass on a refusal that only a copy of its heap got" {
   expect check_generically((edit heap) => works_on_a_copy(edit heap, copying)) == :passed
 }
 
+fn works_on_a_pool(edit heap: Allocator, size: Size) {
+  var own = copy heap
+  own.free(own.allocate(size))
+  heap = own
+}
+
+test "a test may pass on a copy's refusal of a large block too" {
+  size = each(0, 1, 999, 1000, 4096, 1_048_576)
+  expect check_generically((edit heap) => works_on_a_pool(edit heap, size)) == :passed
+}
+
+fn check_pool_failing_with(words: Str) -> Verdict {
+  check_generically((edit heap) => {
+    works_on_a_pool(edit heap, 4096) catch OutOfMemory(_) { ensure(false, words) }
+  })
+}
+
+test "a test may fail with the words of a copy's large refusal, but not reword them" {
+  expect check_pool_failing_with("a request for 4,096 bytes was refused") == :passed
+
+  words = each(
+    "no room for 4,096 bytes",
+    "a request for 4096 bytes was refused",
+    "a request for 40,96 bytes was refused",
+  )
+  expect is_exposed(check_pool_failing_with(words), words, [refusal_at(1)])
+}
+
 test "a test may get over its own heap's refusal, and pass on a copy's" {
   expect check((edit heap) => {
     var other = copy heap
