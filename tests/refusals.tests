@@ -302,8 +302,11 @@ fn works_on_a_copy(edit heap: Allocator, copying: Copying) {
   }
 }
 
-fn check_generically<E: Shown>(subject: concurrent fn(edit Allocator) fails E) -> Verdict {
-  check(subject, refusing)
+fn check_generically<E: Shown>(
+  subject: concurrent fn(edit Allocator) fails E,
+  options: Options = refusing,
+) -> Verdict {
+  check(subject, options)
 }
 
 test "a test may pass on a refusal that only a copy of its heap got" {
@@ -338,6 +341,31 @@ test "a test may fail with the words of a copy's large refusal, but not reword t
     "a request for 40,96 bytes was refused",
   )
   expect is_exposed(check_pool_failing_with(words), words, [refusal_at(1)])
+}
+
+type RequestSize = Int where 0 <= it <= 1 << 31
+
+// The block is only asked for in a run that refuses it, so it can be of any size.
+test "a test may pass on a refusal of any size, from either heap, as it is or by its words" (
+  size: RequestSize,
+  is_on_copy: Bool,
+  is_by_words: Bool,
+) {
+  verdict = check_generically(
+    (edit heap) => {
+      var other = copy heap, scout = copy heap
+      if probe(edit scout) is not none { return heap.free(heap.allocate(8)) }
+
+      edit asked = if is_on_copy { other } else { heap }
+      _ = asked.allocate(size) catch OutOfMemory(refusal) {
+        if is_by_words { return ensure(false, "{refusal}") }
+        fail refusal
+      }
+    },
+    Options { ..refusing, capacity: 1 << 31 },
+  )
+
+  expect verdict == :passed
 }
 
 test "a test may get over its own heap's refusal, and pass on a copy's" {
