@@ -356,9 +356,10 @@ fn has_refusals_words(text: Str, heap: Allocator) -> Bool {
 
 // Whether a failure has the words of an `OutOfMemory` with this capacity, and of any size.
 fn has_out_of_memory_words(text: Str, capacity: Capacity?) -> Bool {
-  text.words().any(
-    word => word.to_int() is some(size) and size >= 0 and "{OutOfMemory { size, capacity }}" == text
-  )
+  text.words().any(word => {
+    size = word.replace(",", "").to_int() else return false
+    size >= 0 and "{OutOfMemory { size, capacity }}" == text
+  })
 }
 
 fn failure_of(stop: tasks.StopReport) -> Failure {
