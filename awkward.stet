@@ -167,6 +167,9 @@ pub fn check<E: Shown>(
     }
   }
 
+  // A run fails before any choices are confirmed, which `confirm` relies on.
+  claim before confirm(_, _, _, _, _) { run returned :failed(_) }
+
   // Code that never fails is never accused.
   claim if succeeds { (result is :passed) == run never returned :failed(_) }
 
@@ -413,6 +416,10 @@ fn confirm<E: Shown>(
       if heap.refuses(call) { choices.has(Choice { call, quirk: :refusal }) }
     }
   }
+
+  // A run passes between the failure that led here and those that confirm it. So one spell of
+  // failures can't account for both.
+  claim before run_repeatedly(_, _, _, _) { run returned :passed(_) }
 
   if choices.is_empty() { return none }
   limits = options.limits_on_run()

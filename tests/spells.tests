@@ -1,6 +1,8 @@
 // Tests that fail in spells, for a reason that has nothing to do with the heap.
-import awkward { Allocator, Options, check, ensure }
+import awkward { Allocator, Options, Unmet, check, ensure }
 import random
+import sim
+import tasks
 
 const refusing = Options { refusals: 1000 }
 
@@ -37,6 +39,47 @@ test "an outage that starts with the first refusal isn't blamed on it"
     with Service = Outage { first: 18, length: 6 } {
   expect check((edit heap) => needs_the_service(edit heap, 1), refusing)
     == :unrepeatable("the service is down")
+}
+
+test "no short outage gets a verdict that names choices, wherever it starts" {
+  options = each(Options {}, refusing)
+  for first in 1..=60 {
+    for length in 1..=60 {
+      with Service = Outage { first, length } {
+        verdict = check((edit heap) => needs_the_service(edit heap, 1), options)
+        expect verdict is :passed | :fails_anyway(_) | :unrepeatable(_)
+      }
+    }
+  }
+}
+
+// How a run ends while the service is down.
+type Symptom = failure | panicking | too_much_memory | lack_of_capacity
+
+fn suffers_outages(edit heap: Allocator, symptom: Symptom) {
+  needs_the_service(edit heap, 2) catch Unmet(unmet) {
+    match symptom {
+      :failure => fail unmet
+      :panicking => panic("the service is down")
+      :too_much_memory => {
+        var backlog = List<u8>()
+        backlog.reserve(8 << 20)
+      }
+      :lack_of_capacity => _ = heap.allocate(2 << 30)
+    }
+  }
+}
+
+test "no outage gets a verdict that names choices, however long it is, and however runs fail" {
+  sim.allow_panics(1000)
+  options = Options { ..refusing, seeds: [0, 1], limits: tasks.Limits { memory: 1 << 20 } }
+
+  // The check has nine runs if they all pass, and the longest outage outlasts any search.
+  symptom = each(Symptom.all)
+  with Service = Outage { first: each(1..=9), length: each(1, 2, 5, 6, 7, 10, 11, 12, 1000) } {
+    verdict = check((edit heap) => suffers_outages(edit heap, symptom), options)
+    expect verdict is :fails_anyway(_) | :unrepeatable(_)
+  }
 }
 
 test "of 1,000 checks with a service that comes and goes, five at most give a finding" {
