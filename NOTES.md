@@ -10,7 +10,7 @@
 3. The same seed and calls give me the same addresses, contents and choices, in every release.
 4. If a verdict names choices, they make my test fail, and returning any one of them to normal makes it pass.
 5. A choice that's returned to normal really is normal: new memory is zero, addresses rise and never come back, nothing moves and nothing is refused.
-6. A test that fails on the normal heap, or only now and then, isn't blamed on a choice.
+6. A test that fails on the normal heap, or in one unbroken spell, is never blamed on a choice. One that fails now and then seldom is, and README.md gives the limits on that.
 7. A refused request leaves every block, its address and bytes, and `bytes_in_use` as they were.
 8. If a check with refusals passes, each request that it covers was refused in a run that passed, on the normal heap and with every seed. README.md gives the limits on that, for copies of a heap and for calls that vary by chance.
 9. Unless I ask for refusals, nothing is refused, and they make no difference to a verdict.

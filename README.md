@@ -74,6 +74,7 @@ Some habits aren't traced:
 
 - A run fails if the test fails, panics, aborts its task or goes over a limit. Inside it, use `ensure` or `fail`, since an `expect` ends the whole test at once.
 - If the code may panic or go over a limit, and you call `check` from a test, begin that test with `sim.allow_panics(1000)`.
+- A test may fail for a reason apart from the heap, as when a service is down. One unbroken spell of that never gets a verdict that names choices, but **several spells can fool a check**. A test that fails at random gets one about once in 1,000 checks at worst. That supposes that each run has the same chance of failing, whatever the others did, so it doesn't hold for spells.
 - `check(f, Options { seeds: [3], capacity: 4096 })` sets the seeds, which are otherwise 0 to 15, and the capacity.
 
 A call takes about 50 ns. Finding one choice among three million calls takes about 6 seconds (bench/main.stet).
@@ -202,7 +203,7 @@ These are **proved** of `check`, about the runs that it asks for:
 - An overrun names no choices only if its replay had that failure, which was counted as a limit or a lack of capacity, and the search needed a fourth choice.
 - If the search picks some choices, it saw the test fail with them, and pass without each one. It gives up only at a fourth choice, or if it never saw the test fail, or saw it both fail and pass with the same choices. That each of its runs gets the choices that it asked for is only tested.
 
-**Checked on every call, and proved to be checked:** `check` returns a finding, or an overrun that has choices, only after the test has failed five times on its `replay()`, and passed five times with each one of its choices returned to normal. A test that fails at random can still get one, about once in 1,000 checks at worst.
+**Checked on every call, and proved to be checked:** `check` returns a finding, or an overrun that has choices, only after the test has failed five times on its `replay()`, and passed five times with each one of its choices returned to normal. A run also has to pass between an earlier failure and those five, so one unbroken spell of failures never gets such a verdict.
 
 The proofs about `check` don't look inside a run. So it's only tested that a run gives your test the right heap and limits, and reports its result and its calls truly. The proofs don't say that a check ends, or that it finds the cause of a failure, and they suppose that the test doesn't itself call `check`. They're made for this package's own uses of it, which differ from yours in the test and its type of failure.
 

@@ -24,7 +24,8 @@ pub type Finding = verdict.Finding
 pub type Overrun = verdict.Overrun
 pub type Culprit = verdict.Culprit
 
-// With this many repeats, a test that fails at random gets a finding once in 1,024 checks at most.
+// With this many repeats, a test whose runs fail at random, and independently, gets a finding once
+// in 1,024 checks at most.
 const confirmations = 5
 
 // A limit or a capacity that takes more choices than this to reach was probably filled bit by bit.
@@ -423,6 +424,9 @@ fn confirm<E: Shown>(
 
   if choices.is_empty() { return none }
   limits = options.limits_on_run()
+  normal = Allocator.normal(options.capacity)
+  if run(subject, normal, limits, judges_leaks) is :failed(_) { return none }
+
   with_all = Allocator.with_choices(seed, choices, options.capacity)
   :failed(failure) = try run_repeatedly(subject, with_all, limits, judges_leaks) else return none
 
