@@ -2,7 +2,6 @@
 
 ## Open questions
 - Should the default limit on memory be higher for the largest capacity? Resizing alone mustn't reach it, but it still can if a block of almost exactly 2 GiB is shrunk by a few hundred KiB or less at a time, while others take up all that it drops. Stet can only give a list's memory back by copying it, and that block and 2 GiB in use make the whole 4 GiB. I kept the limit, and README.md gives the exception.
-- The ticket on leftovers gives them to any block that reuses an address, but rules 1, 2 and 5 outrank it. So `allocate_zeroed` still gives zeros, a block that moves keeps its own bytes, and new bytes are zero if `dirty_contents` is normal at that call. A finding about leftovers therefore names `dirty_contents` as well as `immediate_reuse`. Is that acceptable, or should rule 5 give way, so that reuse alone shows them?
 
 ## What must always hold
 1. Code that keeps to the contract passes unless a limit stops it, and is never said to assume anything, whatever the limits. With refusals, that's code which then frees its blocks, and finishes or passes the refusal on. README.md lists the exceptions.

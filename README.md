@@ -60,6 +60,9 @@ No seed draws a refusal. Seed 0 makes every other choice awkward, and each other
 
 Some habits aren't traced:
 - Junk is never what a freed block held. Code that only that would break passes, unless its test keeps leftovers.
+- No byte of junk is zero, so it's never a small count of several bytes, and a byte of it is seldom 1. Code that only such a count would break passes with any seeds, and code that only a flag of 1 would break usually passes with the default ones.
+- No address has bit 62 set, and a new address for an 8-aligned block is never a multiple of 16 but not of 32. Code that only those would break passes.
+- Code that relies on the order of a hash table of addresses may be said to assume more alignment, since that choice changes an address's low bits.
 - Even on the normal heap, addresses are near 2^61 and blocks are about 4 GiB apart, and a block is only sure to be aligned to 64, or to what was asked. Code that needs narrow addresses, neighboring blocks or more alignment may get `:fails_anyway`, or be blamed on the wrong assumption.
 - A heap can be copied, and the copy numbers its calls on from there. If both get similar calls under one number, a report quotes the heap's own, which may not be the one at fault.
 
@@ -115,6 +118,7 @@ In a run in which a request was refused:
 - It also fails if it leaves a block live, even an empty one. The failure names the call that allocated the oldest. But no leaks are judged if the test leaves a block live with nothing refused, on the normal heap or with any seed.
 
 These are its limits:
+- **A leak with nothing refused, on even one heap, turns off every check for leaks,** and the verdict doesn't say so.
 - **A check refuses one request in each run,** so it misses code that only a second refusal breaks. `Allocator.with_choices` takes any number of them.
 - **A test must catch any error of its own that stands for a refusal,** such as a loader's "out of memory". Otherwise that's a finding.
 - A request is refused by its number. If a test's calls vary from run to run on the same heap, a request may never be reached, and the check can still pass.
@@ -151,18 +155,19 @@ It passes once it stores 0 over the number before the free.
 The call can't fail, gets no number, and changes nothing if it's repeated. From then on:
 - A block that's freed or moved leaves its first 64 bytes at its old address, as they were just before that call. An address that was given up earlier has no leftovers.
 - A block that gets that address by `immediate_reuse` has them in place of junk, at the same offsets. Those that it doesn't get are gone, even if it grows later.
-- They only ever replace junk. So `allocate_zeroed` still gives zeros, a block that moves there keeps its own bytes, and new bytes are zero if `dirty_contents` is normal at that call. That's why the report names both choices.
+- They only ever replace junk. So `allocate_zeroed` still gives zeros, a block that moves there keeps its own bytes, and new bytes are zero if `dirty_contents` is normal at that call. That's why the report names both choices, and speaks of junk and of zero memory even if the code only trusted a leftover.
 - They change no address or call's number, and don't count toward `bytes_in_use` or the capacity. Like the allocator's other records, they do count toward a run's limit on memory. Reading a freed block is still a breach.
 - A copy of the heap starts with the same leftovers, and goes on keeping its own.
 
 These are its limits:
 - **Only 64 bytes are kept,** so it misses code that's only fooled by something further into a block.
+- **Only the address that was last given up is on offer,** whatever its size. So if another block was freed after an object, the next block doesn't get that object's leftovers, as it might from an allocator with size classes.
 - **Leftovers may be zero,** so they can hide a habit that junk would show. Check your code both with them and without.
 
 ## Limits on a run
 Junk can make code loop or allocate without end. The capacity doesn't stop that, since it leaves out the allocator's records, which take about 100 bytes for each call. So each run has limits too.
-- **Memory** is limited to 2 GiB more than the capacity, which makes 3 GiB by default. To raise or lower that, set your own, as in `Options { limits: tasks.Limits { memory: 8 << 30 } }`. `Int.max_value()` lifts it.
-- **Time** has no limit unless you set one, as in `tasks.Limits { cpu: :total(1s) }`. That leaves the limit on memory as it was.
+- **Memory** is limited to 2 GiB more than the capacity, which makes 3 GiB by default. To raise or lower that, set your own, as in `Options { limits: tasks.Limits { memory: 8 << 30 } }`. `Int.max_value()` lifts it. It does nothing in JavaScript.
+- **Time** has no limit unless you set one, as in `tasks.Limits { cpu: :total(1s) }`. That leaves the limit on memory as it was. It leaves out waits, so it doesn't stop a test that sleeps for too long.
 
 **A byte in use takes 4/3 of a byte of memory at worst,** however its block was resized, and a block can take about 200 bytes more than that. While a block shrinks, it may be held twice, which makes 7/3 for that one block. So resizing within the capacity doesn't by itself reach the default limit. The one exception is a block of almost exactly 2 GiB that's shrunk in small steps, with the largest capacity kept full. It can't be copied then, so it may keep all of its memory, and the run may reach the limit.
 
@@ -178,6 +183,7 @@ goes over a limit with seed 0: the work used up its CPU time
 - To get such a habit named, make the test fail the first time that it bites. For a leak, end with `ensure(heap.bytes_in_use == 0, "a buffer is left")`, and one choice is then enough.
 - If your test calls `tasks.isolated` itself, the limit on memory may stop just that call. Let its `StopReport` pass on to `check`. If you turn it into another failure, or hide it behind a type parameter, it counts as your test's own, so correct code may be said to assume something.
 - **A limit on memory also bounds the stack,** which is finite even without one. Running out of stack can end a run with a panic, and `check` can't tell that from any other. So correct code that recurses deeply only on an awkward heap may be said to assume something, with the failure "the work panicked". The log then says `task stopped: Depth`. A million levels can take 32 MiB, so raise the limit, or use a loop.
+- Recursive code that's near its limit on memory may pass in one run and not in the next, and so get `:unrepeatable`.
 - A heap panics at its 2^29th new address, which takes a limit on memory of over 32 GiB. That counts as an ordinary panic, so correct code may be blamed for it too.
 - **`stet test` keeps the memory of each stopped run until the test ends,** and a check stops ten or more. So if the code may run away there, set a smaller limit, such as `memory: 256 << 20`. A built program gets the memory back after each run.
 
@@ -216,7 +222,7 @@ The compiler checks that the allocator uses no clock, randomness or other input,
 - the order in which requests are refused, and that no later ones are
 - that the limits stop a run, and that just those stops count as going over a limit
 - which failures count as a lack of capacity
-- that a repeatable failure always gets a finding or an overrun, and never `:unrepeatable`. The search is also tried on every possible test of four choices.
+- that a repeatable failure always gets a finding or an overrun, and never `:unrepeatable`, apart from recursive code near its limit on memory. The search is also tried on every possible test of four choices.
 - that the search ends soon after a test stops failing
 - which choices a seed other than 0 draws, that junk takes every value but zero, and that a seed means the same in every release
 - that keeping leftovers changes no address, and none of the junk that they don't replace, against a plain model, and that a copy of a heap keeps its own
