@@ -182,7 +182,7 @@ goes over a limit with seed 0: the work used up its CPU time
 - A lack of capacity that takes three choices or fewer is still a finding. Your test may pass on the `OutOfMemory`, or any failure with exactly its words. **A reworded one is searched in full,** which can take hours if a habit fills the capacity bit by bit.
 - To get such a habit named, make the test fail the first time that it bites. For a leak, end with `ensure(heap.bytes_in_use == 0, "a buffer is left")`, and one choice is then enough.
 - If your test calls `tasks.isolated` itself, the limit on memory may stop just that call. Let its `StopReport` pass on to `check`. If you turn it into another failure, or hide it behind a type parameter, it counts as your test's own, so correct code may be said to assume something.
-- **A limit on memory also bounds the stack,** which is finite even without one. Running out of stack can end a run with a panic, and `check` can't tell that from any other. So correct code that recurses deeply only on an awkward heap may be said to assume something, with the failure "the work panicked". The log then says `task stopped: Depth`. A million levels can take 32 MiB, so raise the limit, or use a loop.
+- **A limit on memory also bounds the stack,** which is finite even without one. Running out of stack can end a run with a panic, and `check` can't tell that from any other. So correct code that recurses deeply only on an awkward heap may be said to assume something, with the failure "the work panicked". The log then says `task stopped: Depth`. A million levels can need a limit of 32 MiB, and may not fit at all in a build that isn't optimized. Raise the limit, or use a loop.
 - Recursive code that's near its limit on memory may pass in one run and not in the next, and so get `:unrepeatable`.
 - A heap panics at its 2^29th new address, which takes a limit on memory of over 32 GiB. That counts as an ordinary panic, so correct code may be blamed for it too.
 - **`stet test` keeps the memory of each stopped run until the test ends,** and a check stops ten or more. So if the code may run away there, set a smaller limit, such as `memory: 256 << 20`. A built program gets the memory back after each run.

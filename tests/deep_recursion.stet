@@ -1,7 +1,9 @@
 // Tries correct code that needs a deep stack, which a limit on memory also bounds.
+// test/deep_recursion.sh builds and runs it.
 import awkward { Address, Allocator, Choice, Options, Verdict, check, ensure }
 import tasks
 
+// allow(may-not-terminate): the depth counts down to 0.
 fn visit(edit heap: Allocator, block: Address, depth: Int) {
   if depth == 0 { return }
   visit(edit heap, block, depth - 1)
