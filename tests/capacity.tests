@@ -1,5 +1,7 @@
 // What a check says when a habit fills the heap's capacity.
-import awkward { Address, Allocator, Choice, Options, OutOfMemory, Overrun, Verdict, check, ensure }
+import awkward { Address, Allocator, Choice, Options, OutOfMemory, Overrun, check, ensure }
+import ./helpers { check_generically }
+import ./verdicts { is_exposed, junk_at, overrun_of }
 
 // Frees each buffer only if a flag that it never set is zero.
 fn pins(edit heap: Allocator, count: Size, size: Size) {
@@ -9,20 +11,7 @@ fn pins(edit heap: Allocator, count: Size, size: Size) {
   }
 }
 
-fn check_generically<E: Shown>(
-  subject: concurrent fn(edit Allocator) fails E,
-  options: Options,
-) -> Verdict {
-  check(subject, options)
-}
-
-// Whether this is a finding with junk at each of the first `count` calls, and no other choice.
-fn blames_junk(verdict: Verdict, failure: Str, count: Size) -> Bool {
-  verdict is :exposed(finding)
-    and finding.failure == failure
-    and finding.choices()
-      == List.filled_by(count, i => Choice { call: i + 1, quirk: :dirty_contents })
-}
+fn junk_up_to(call: Size) -> List<Choice> { List.filled_by(call, i => junk_at(i + 1)) }
 
 test "a habit that fills the capacity is an overrun, and its replay is the seed's own heap" {
   set_time_limit(120s)
@@ -33,8 +22,7 @@ test "a habit that fills the capacity is an overrun, and its replay is the seed'
       the code may be running away, or the limit may be too tight
     """
 
-  :over_limit(overrun) = verdict else panic("the verdict was: {verdict}")
-  var replayed = overrun.replay(), seeded = Allocator(0, capacity)
+  var replayed = overrun_of(verdict).replay(), seeded = Allocator(0, capacity)
   expect replayed.capacity == capacity
   for _ in 0..8 {
     block = replayed.allocate(100)
@@ -44,7 +32,7 @@ test "a habit that fills the capacity is an overrun, and its replay is the seed'
 
 test "three choices that fill the capacity are a finding" {
   verdict = check((edit heap) => pins(edit heap, 10, 8), Options { capacity: 24 })
-  expect blames_junk(verdict, "a block of 8 bytes doesn't fit in the capacity of 24", 3)
+  expect is_exposed(verdict, "a block of 8 bytes doesn't fit in the capacity of 24", junk_up_to(3))
 }
 
 test "four choices that fill the capacity are an overrun, even through a generic helper" {
@@ -60,7 +48,7 @@ test "a lack of capacity that's reworded is searched in full" {
     Options { capacity: 32 },
   )
 
-  expect blames_junk(verdict, "full", 4)
+  expect is_exposed(verdict, "full", junk_up_to(4))
 }
 
 test "a test that looks for blocks that are left gets the habit named" {
@@ -73,7 +61,7 @@ test "a test that looks for blocks that are left gets the habit named" {
     Options { capacity: 32 << 20 },
   )
 
-  expect blames_junk(verdict, "a buffer is left", 1)
+  expect is_exposed(verdict, "a buffer is left", junk_up_to(1))
 }
 
 type Request = allocate | allocate_zeroed | resize
@@ -138,7 +126,7 @@ test "the search stops just if it needs a fourth choice, and the lack of capacit
   }
 
   if glutton.flag_count <= 3 or glutton.passing is :more_words | :another_capacity {
-    expect blames_junk(verdict, glutton.words(), glutton.flag_count)
+    expect is_exposed(verdict, glutton.words(), junk_up_to(glutton.flag_count))
   } else {
     expect verdict
       == :over_limit(Overrun { seed: 0, capacity: 64, culprits: [], failure: glutton.words() })
@@ -160,9 +148,7 @@ test "a refusal counts among the choices that fill the capacity, and is in the r
     and finding.choices().map(choice => choice.quirk)
       == [:dirty_contents, :dirty_contents, :refusal]
 
-  verdict = check((edit heap) => overreacts(edit heap, 3), options)
-  expect verdict is :over_limit(_)
-  :over_limit(overrun) = verdict else return
+  overrun = overrun_of(check((edit heap) => overreacts(edit heap, 3), options))
   expect overrun.culprits.is_empty() and overrun.refused_call == 4
 
   var replayed = overrun.replay()

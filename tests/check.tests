@@ -1,8 +1,10 @@
-import awkward { Allocator, Canceled, Choice, Finding, Options, Quirk, Verdict, check, ensure }
+import awkward { Allocator, Canceled, Choice, Options, Quirk, Verdict, check, ensure }
 import runtime
 import sim
 import tasks
+import ./helpers { FakeJournal, Journal }
 import ./model { Step, capacity, follow }
+import ./verdicts { finding_of, junk_at, overrun_of, small_memory }
 
 // Each of these has one habit.
 
@@ -28,22 +30,18 @@ fn uses_address_as_id(edit heap: Allocator) {
   ensure(heap.allocate(8) != first, "two objects have one id")
 }
 
-fn found(verdict: Verdict) -> Finding {
-  :exposed(finding) = verdict else panic("the verdict was: {verdict}")
-  finding
-}
-
-fn blamed(verdict: Verdict) -> List<(Int, Quirk)> {
-  found(verdict).choices().map(choice => (Int(choice.call), choice.quirk))
-}
-
 test "each habit is traced to the one choice that breaks it" {
-  expect blamed(check(trusts_zeros)) == [(1, :dirty_contents)]
-  expect blamed(check(tags_low_bits)) == [(1, :minimal_alignment)]
-  expect blamed(check(orders_by_address)) == [(3, :falling_address)]
-  expect blamed(check((edit heap) => ignores_resize(edit heap, 8))) == [(2, :move_on_shrink)]
-  expect blamed(check((edit heap) => ignores_resize(edit heap, 32))) == [(2, :move_on_growth)]
-  expect blamed(check(uses_address_as_id)) == [(3, :immediate_reuse)]
+  expect finding_of(check(trusts_zeros)).choices() == [junk_at(1)]
+  expect finding_of(check(tags_low_bits)).choices()
+    == [Choice { call: 1, quirk: :minimal_alignment }]
+  expect finding_of(check(orders_by_address)).choices()
+    == [Choice { call: 3, quirk: :falling_address }]
+  expect finding_of(check((edit heap) => ignores_resize(edit heap, 8))).choices()
+    == [Choice { call: 2, quirk: :move_on_shrink }]
+  expect finding_of(check((edit heap) => ignores_resize(edit heap, 32))).choices()
+    == [Choice { call: 2, quirk: :move_on_growth }]
+  expect finding_of(check(uses_address_as_id)).choices()
+    == [Choice { call: 3, quirk: :immediate_reuse }]
 }
 
 // Returns the lines of a report that come after the test's own failure.
@@ -170,8 +168,8 @@ test "a finding quotes a call of the test's own heap just if its quirk can affec
     Options { capacity },
   )
 
-  expect blamed(verdict) == [(4, quirk)]
-  expect (found(verdict).culprits[0].call is not none) == makes_a_difference(quirk, steps)
+  expect finding_of(verdict).choices() == [Choice { call: 4, quirk }]
+  expect (finding_of(verdict).culprits[0].call is not none) == makes_a_difference(quirk, steps)
 }
 
 // It copes with addresses that all rise or all fall.
@@ -182,7 +180,8 @@ fn expects_one_direction(edit heap: Allocator) {
 
 test "a habit that survives seed 0 is found by a mixed seed" {
   expect check(expects_one_direction, Options { seeds: [0] }) == :passed
-  expect blamed(check(expects_one_direction)) is [(_, :falling_address)]
+  expect finding_of(check(expects_one_direction)).choices()
+    is [Choice { quirk: :falling_address, .. }]
 }
 
 // As in a garbage collector, an odd word is a number, 0 is null, and any other is an address.
@@ -192,7 +191,7 @@ fn traces_an_unset_field(edit heap: Allocator) {
 }
 
 test "a habit that only even junk breaks is found" {
-  expect blamed(check(traces_an_unset_field)) == [(1, :dirty_contents)]
+  expect finding_of(check(traces_an_unset_field)).choices() == [junk_at(1)]
 }
 
 test "code that keeps to the contract passes" (seed: Int, steps: List<Step>) {
@@ -253,7 +252,7 @@ test "a check can't be given no seeds, since it would pass any habit" {
 }
 
 test "a finding keeps the first seed that fails, and the capacity, for its replay" {
-  finding = found(check(trusts_zeros, Options { seeds: [7, 0], capacity: 64 }))
+  finding = finding_of(check(trusts_zeros, Options { seeds: [7, 0], capacity: 64 }))
   expect finding.seed == 7 and finding.capacity == 64
 
   var replayed = finding.replay(), seeded = Allocator(7)
@@ -261,25 +260,12 @@ test "a finding keeps the first seed that fails, and the capacity, for its repla
   expect replayed.load(replayed.allocate(8)) == seeded.load(seeded.allocate(8))
 }
 
-port Runs {
-  count() -> Int
-}
-
-shared type RunCounter { runs: Int = 0 }
-
-RunCounter is Runs {
-  fn count(edit self) -> Int {
-    @runs += 1
-    @runs
-  }
-}
-
 test "a test that fails on just some of its runs isn't blamed on a choice"
-    with Runs = RunCounter {} {
+    with Journal = FakeJournal {} {
   (period, is_once) = (each(2..12), each(false, true))
   verdict = check((edit heap) => {
     for _ in 0..20 { _ = heap.allocate(8) }
-    runs = Runs.count()
+    runs = Journal.record([])
     ensure(if is_once { runs != period } else { runs % period != 0 }, "flaky")
   })
 
@@ -287,9 +273,9 @@ test "a test that fails on just some of its runs isn't blamed on a choice"
 }
 
 test "a check ends soon if a test fails twice by chance, and then never again"
-    with Runs = RunCounter {} {
+    with Journal = FakeJournal {} {
   verdict = check((edit _heap) => {
-    runs = Runs.count()
+    runs = Journal.record([])
     expect runs < 200
     ensure(runs != 2 and runs != 30, "flaky")
   })
@@ -299,7 +285,7 @@ test "a check ends soon if a test fails twice by chance, and then never again"
 
 test "a panic is traced to its choice like any other failure" {
   sim.allow_panics(100)
-  finding = found(check((edit heap) => {
+  finding = finding_of(check((edit heap) => {
     _ = heap.allocate(4)
     index = heap.load(heap.allocate(8))
     ensure(["tea", "coffee"][index] == "tea", "not tea")
@@ -307,10 +293,8 @@ test "a panic is traced to its choice like any other failure" {
 
   expect finding.failure == "the work panicked"
   expect finding.culprits.map(culprit => culprit.call) == [:allocate(8, 8)]
-  expect finding.choices() == [Choice { call: 2, quirk: :dirty_contents }]
+  expect finding.choices() == [junk_at(2)]
 }
-
-const small_memory = Options { limits: tasks.Limits { memory: 1 << 20 } }
 
 test "going over a memory limit is traced to its choice like any other failure" {
   sim.allow_panics(100)
@@ -318,9 +302,9 @@ test "going over a memory limit is traced to its choice like any other failure" 
     if heap.load(heap.allocate(8)) != 0 { _ = heap.allocate(8 << 20) }
   }, small_memory)
 
-  :over_limit(overrun) = verdict else panic("the verdict was: {verdict}")
+  overrun = overrun_of(verdict)
   expect overrun.failure == "the work ran out of memory"
-  expect overrun.choices() == [Choice { call: 1, quirk: :dirty_contents }]
+  expect overrun.choices() == [junk_at(1)]
 }
 
 test "going over a memory limit on the normal heap isn't blamed on a choice" {
@@ -373,7 +357,7 @@ test "a test that gives up as if it were canceled is traced, since the check was
     if heap.load(heap.allocate(8)) != 0 { runtime.abort_task(:transient("busy")) }
   })
 
-  expect blamed(verdict) == [(1, :dirty_contents)]
+  expect finding_of(verdict).choices() == [junk_at(1)]
 }
 
 type Mishap = failure | inner_cancel | panicking | too_much_memory | transient | permanent
@@ -408,9 +392,8 @@ test "however a run ends, a check gives a verdict unless it was canceled itself"
   expect (verdict is none) == is_canceled
   given = verdict else return
   if mishap == :too_much_memory {
-    expect given is :over_limit(overrun)
-      and overrun.choices() == [Choice { call: 1, quirk: :dirty_contents }]
+    expect overrun_of(given).choices() == [junk_at(1)]
   } else {
-    expect blamed(given) == [(1, :dirty_contents)]
+    expect finding_of(given).choices() == [junk_at(1)]
   }
 }

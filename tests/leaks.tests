@@ -1,7 +1,7 @@
 // A block that's left live after a refusal.
-import awkward { Address, Allocator, Choice, Options, OutOfMemory, Verdict, check }
-
-const refusing = Options { refusals: 1000 }
+import awkward { Address, Allocator, Options, OutOfMemory, Verdict, check }
+import ./helpers { check_generically }
+import ./verdicts { finding_of, junk_at, refusal_at, refusing }
 
 // Returns the lines of a report, without those that give an assumption.
 fn report(verdict: Verdict) -> List<Text> {
@@ -31,13 +31,10 @@ test "a block that's left live after a refusal is a finding, even if it's empty"
     """
 }
 
-fn check_refusing<E: Shown>(subject: concurrent fn(edit Allocator) fails E) -> Verdict {
-  check(subject, refusing)
-}
-
 test "a test may free its blocks and pass a refusal on, even through a generic helper" {
   expect check((edit heap) => allocates_two(edit heap, :clean_up_and_pass_on), refusing) == :passed
-  expect check_refusing((edit heap) => allocates_two(edit heap, :clean_up_and_pass_on)) == :passed
+  expect check_generically((edit heap) => allocates_two(edit heap, :clean_up_and_pass_on), refusing)
+    == :passed
 }
 
 fn insist(edit heap: Allocator, size: Int) -> Address {
@@ -137,7 +134,5 @@ test "a leak in a run with nothing refused isn't blamed while a failure is narro
     Options { ..refusing, seeds: [0] },
   )
 
-  expect verdict is :exposed(finding)
-    and finding.choices()
-      == [Choice { call: 1, quirk: :dirty_contents }, Choice { call: 2, quirk: :refusal }]
+  expect finding_of(verdict).choices() == [junk_at(1), refusal_at(2)]
 }

@@ -1,6 +1,6 @@
 // What a block finds at a reused address, once a test has asked for leftovers.
-import awkward { Address, Allocator, Choice, Misuse, Options, OutOfMemory, Quirk, check, ensure }
-import tasks
+import awkward { Address, Allocator, Choice, Misuse, OutOfMemory, Quirk, check, ensure }
+import ./verdicts { finding_of, with_memory }
 
 fn keeping(take heap: Allocator = Allocator(0)) -> Allocator {
   heap.keep_leftovers()
@@ -165,8 +165,7 @@ test "trusting a leftover magic number is a finding, which fails again on its re
         immediate_reuse: the code assumes that an old address doesn't come back
     """
 
-  :exposed(finding) = verdict else panic("the verdict was: {verdict}")
-  var replayed = finding.replay()
+  var replayed = finding_of(verdict).replay()
   expect trusts_magic(edit replayed) fails awkward.Unmet {
     message: "took a dead object for a live one",
   }
@@ -178,7 +177,7 @@ test "the same test passes if it clears the number, or doesn't keep leftovers" {
 }
 
 test "a large block's leftovers don't hold on to its memory" {
-  options = Options { limits: tasks.Limits { memory: 16 << 20 } }
+  options = with_memory(16 << 20)
   expect check((edit heap) => {
     heap.keep_leftovers()
     for _ in 0..100 { heap.free(heap.allocate(1 << 20)) }

@@ -1,23 +1,10 @@
 // What a check says when a run goes over a limit on time or memory.
-import awkward { Allocator, Choice, Options, Overrun, Verdict, check, ensure }
+import awkward { Allocator, Options, Verdict, check, ensure }
 import sim
 import tasks
+import ./helpers { is_fresh_block_dirty }
 import ./model { Step, capacity, follow }
-
-fn with_memory(bytes: Int) -> Options { Options { limits: tasks.Limits { memory: bytes } } }
-
-const timed = Options { limits: tasks.Limits { cpu: :total(200ms) } }
-
-fn overrun_of(verdict: Verdict) -> Overrun {
-  :over_limit(overrun) = verdict else panic("the verdict was: {verdict}")
-  overrun
-}
-
-fn junk_at(calls: [Size]) -> List<Choice> {
-  calls.map(call => Choice { call, quirk: :dirty_contents })
-}
-
-fn is_fresh_block_dirty(edit heap: Allocator) -> Bool { heap.load(heap.allocate(8)) != 0 }
+import ./verdicts { finding_of, is_exposed, junk_at, overrun_of, small_memory, timed, with_memory }
 
 fn spin() {
   loop {}
@@ -143,7 +130,7 @@ test "the report on code that runs away has its choice, and no assumption" {
 test "an overrun keeps the seed and the capacity, and its replay has just its choices" {
   sim.allow_panics(100)
   verdict = check((edit heap) => if is_fresh_block_dirty(edit heap) { exhaust(:memory) }, Options {
-    ..with_memory(1 << 20),
+    ..small_memory,
     seeds: [7, 0],
     capacity: 64,
   })
@@ -152,7 +139,7 @@ test "an overrun keeps the seed and the capacity, and its replay has just its ch
   expect overrun.seed == 7 and overrun.capacity == 64
   expect overrun.culprits.map(culprit => culprit.call) == [:allocate(8, 8)]
 
-  var replayed = overrun.replay(), chosen = Allocator.with_choices(7, junk_at([1]), 64)
+  var replayed = overrun.replay(), chosen = Allocator.with_choices(7, [junk_at(1)], 64)
   steps = List.filled(8, Step.allocate(8, 3))
   expect replayed.capacity == 64 and follow(edit replayed, steps) == follow(edit chosen, steps)
 }
@@ -165,9 +152,7 @@ test "the verdict is a finding if the final choices fail, though the seed's run 
     ensure(not is_first_dirty, "dirty")
   }, timed)
 
-  expect verdict is :exposed(finding)
-    and finding.failure == "dirty"
-    and finding.choices() == junk_at([1])
+  expect is_exposed(verdict, "dirty", [junk_at(1)])
 }
 
 test "the verdict is an overrun if the final choices go over a limit, though the seed's run didn't" {
@@ -179,7 +164,7 @@ test "the verdict is an overrun if the final choices go over a limit, though the
   }, timed)
 
   expect overrun_of(verdict).failure == "the work used up its CPU time"
-  expect overrun_of(verdict).choices() == junk_at([1])
+  expect overrun_of(verdict).choices() == [junk_at(1)]
 }
 
 test "a test that always spins fails anyway" {
@@ -199,7 +184,7 @@ test "a panic in a test's own isolated call is a finding" {
     tasks.isolated(() => if is_dirty { panic("dirty") })
   })
 
-  expect verdict is :exposed(finding) and finding.failure == "the work panicked"
+  expect finding_of(verdict).failure == "the work panicked"
 }
 
 fn are_all_dirty(edit heap: Allocator, count: Size) -> Bool {
@@ -209,7 +194,7 @@ fn are_all_dirty(edit heap: Allocator, count: Size) -> Bool {
 test "an overrun that takes three choices names them" {
   sim.allow_panics(100)
   overrun = overrun_of(check((edit heap) => if are_all_dirty(edit heap, 3) { spin() }, timed))
-  expect overrun.seed == 0 and overrun.choices() == junk_at([1, 2, 3])
+  expect overrun.seed == 0 and overrun.choices() == [junk_at(1), junk_at(2), junk_at(3)]
   expect "{overrun}".lines().size == 5
 }
 
@@ -234,15 +219,15 @@ test "only the seed's run decides whether the search stops at a fourth choice" {
     is_over = if is_fresh_block_dirty(edit heap) { is_seed_over } else { is_search_over }
     if is_over { exhaust(:memory) }
     ensure(false, "dirty")
-  }, with_memory(1 << 20))
+  }, small_memory)
 
   if is_seed_over {
     expect overrun_of(verdict).culprits.is_empty()
     expect overrun_of(verdict).failure == "the work ran out of memory"
   } else if is_search_over {
-    expect overrun_of(verdict).choices() == junk_at([1, 2, 3, 4])
+    expect overrun_of(verdict).choices() == [junk_at(1), junk_at(2), junk_at(3), junk_at(4)]
   } else {
-    expect verdict is :exposed(finding) and finding.choices() == junk_at([1, 2, 3, 4])
+    expect finding_of(verdict).choices() == [junk_at(1), junk_at(2), junk_at(3), junk_at(4)]
   }
 }
 

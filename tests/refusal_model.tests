@@ -3,6 +3,7 @@ import awkward { Address, Allocator, Choice, Options, OutOfMemory, Quirk, check,
 import sim
 import tasks
 import ./model { Step, capacity }
+import ./verdicts { finding_of }
 
 type Steps = List<Step> where it.size <= 10
 type Refusals = Int where 0 <= it <= 12
@@ -141,7 +142,7 @@ test "a check passes just if each run that it covers does, and a finding needs e
   expect (verdict == :fails_anyway("chaos")) == failed.is_empty()
   if failed.is_empty() { return }
 
-  :exposed(finding) = verdict else panic("the verdict was: {verdict}")
+  finding = finding_of(verdict)
   expect finding.choices().all(choice => failed.has(choice))
   expect chaos.trace(finding.choices()).failure(judges_leaks) == finding.failure
   for dropped in finding.choices() {

@@ -1,15 +1,10 @@
 // What a check does when it's asked to refuse requests.
-import awkward { Allocator, Choice, Misuse, Options, OutOfMemory, Verdict, check, ensure }
+import awkward { Allocator, Misuse, Options, OutOfMemory, Verdict, check, ensure }
 import runtime
 import sim
-import tasks
-
-const refusing = Options { refusals: 1000 }
-
-fn refusal_at(call: Size) -> Choice { Choice { call, quirk: :refusal } }
-
-fn is_exposed(verdict: Verdict, failure: Str, choices: [Choice]) -> Bool {
-  verdict is :exposed(finding) and finding.failure == failure and finding.choices() == choices
+import ./helpers { FakeJournal, Journal, asks_twice, check_generically, probe, probes_by_junk }
+import ./verdicts {
+  finding_of, is_exposed, junk_at, overrun_of, refusal_at, refusing, small_memory, timed,
 }
 
 fn writes_through_null(edit heap: Allocator) {
@@ -42,8 +37,7 @@ test "a finding on the normal heap has the first seed, and its replay has the re
         refusal: the code assumes that a request is never refused
     """
 
-  :exposed(finding) = verdict else panic("the verdict was: {verdict}")
-  var replayed = finding.replay()
+  var replayed = finding_of(verdict).replay()
   expect writes_through_null(edit replayed) fails :out_of_bounds(0, 8)
 }
 
@@ -53,14 +47,7 @@ test "a habit that needs no refusal is reported first" {
     ensure(heap.load(heap.allocate(8)) == 0, "not zero")
   }, refusing)
 
-  expect is_exposed(verdict, "not zero", [Choice { call: 5, quirk: :dirty_contents }])
-}
-
-// Allocates a block and frees it, twice. It calls `react` if the second request fails.
-fn asks_twice<E>(edit heap: Allocator, react: fn(edit Allocator) fails E) {
-  heap.free(heap.allocate(8))
-  second = heap.allocate(16) catch OutOfMemory(_) { return react(edit heap) }
-  heap.free(second)
+  expect is_exposed(verdict, "not zero", [junk_at(5)])
 }
 
 test "a panic after a refusal is a finding, and a free doesn't count as a request" {
@@ -75,9 +62,9 @@ test "a panic after a refusal is a finding, and a free doesn't count as a reques
 
 test "an endless loop after a refusal is an overrun" {
   sim.allow_panics(100)
-  options = Options { refusals: 2, limits: tasks.Limits { cpu: :total(200ms) } }
+  options = Options { ..timed, refusals: 2 }
   verdict = check((edit heap) => asks_twice(edit heap, (edit _heap) => loop {}), options)
-  expect verdict is :over_limit(overrun) and overrun.choices() == [refusal_at(3)]
+  expect overrun_of(verdict).choices() == [refusal_at(3)]
   expect not "{verdict}".contains("assumes")
 }
 
@@ -90,7 +77,7 @@ test "an abort after a refusal is a finding, even with the refusal's words" {
     refusing,
   )
 
-  expect verdict is :exposed(finding) and finding.choices() == [refusal_at(3)]
+  expect finding_of(verdict).choices() == [refusal_at(3)]
 }
 
 test "a real lack of capacity after a refusal is a finding" {
@@ -118,10 +105,8 @@ test "a refusal's words are an ordinary failure if nothing was refused" {
   expect check((edit _heap) => ensure(false, words), refusing) == :fails_anyway(words)
 
   verdict = check((edit heap) => ensure(heap.load(heap.allocate(8)) == 0, words), refusing)
-  expect is_exposed(verdict, words, [Choice { call: 1, quirk: :dirty_contents }])
+  expect is_exposed(verdict, words, [junk_at(1)])
 }
-
-fn junk_at(call: Size) -> Choice { Choice { call, quirk: :dirty_contents } }
 
 // If there's no room for the child, it frees whichever child the node already has.
 fn links_a_child(edit heap: Allocator, is_zeroed: Bool) {
@@ -139,21 +124,12 @@ fn links_a_child(edit heap: Allocator, is_zeroed: Bool) {
 
 test "a finding can have both junk and a refusal" {
   verdict = check((edit heap) => links_a_child(edit heap, is_zeroed: false), refusing)
-  :exposed(finding) = verdict else panic("the verdict was: {verdict}")
+  finding = finding_of(verdict)
   expect finding.seed == 0 and finding.choices() == [junk_at(1), refusal_at(2)]
 
   var replayed = finding.replay()
   expect links_a_child(edit replayed, is_zeroed: false) fails Misuse.not_a_block(_)
   expect check((edit heap) => links_a_child(edit heap, is_zeroed: true), refusing) == :passed
-}
-
-// Returns whether a new block was dirty, or none if it was refused. It takes two calls unless it
-// is.
-fn probe(edit heap: Allocator) -> Bool? {
-  block = heap.allocate(8) catch OutOfMemory(_) { return none }
-  is_dirty = heap.load(block) != 0
-  heap.free(block)
-  is_dirty
 }
 
 test "a refusal is listed in the order of its call" {
@@ -194,44 +170,29 @@ fn hoards_after(edit heap: Allocator, count: Size) {
   }
 }
 
-const small_memory = Options { ..refusing, limits: tasks.Limits { memory: 1 << 20 } }
-
 test "an overrun names a refusal and two other choices" {
   sim.allow_panics(100)
-  verdict = check((edit heap) => hoards_after(edit heap, 2), small_memory)
-  expect verdict is :over_limit(overrun)
-    and overrun.choices() == [junk_at(1), junk_at(3), refusal_at(5)]
+  verdict = check((edit heap) => hoards_after(edit heap, 2), Options {
+    ..refusing,
+    limits: small_memory.limits,
+  })
+
+  expect overrun_of(verdict).choices() == [junk_at(1), junk_at(3), refusal_at(5)]
 }
 
 test "an overrun that takes a refusal and three more names none, and its replay has the refusal" {
   sim.allow_panics(100)
-  verdict = check((edit heap) => hoards_after(edit heap, 3), small_memory)
-  :over_limit(overrun) = verdict else panic("the verdict was: {verdict}")
+  verdict = check((edit heap) => hoards_after(edit heap, 3), Options {
+    ..refusing,
+    limits: small_memory.limits,
+  })
+
+  overrun = overrun_of(verdict)
   expect overrun.seed == 0 and overrun.culprits.is_empty()
   expect overrun.failure == "the work ran out of memory"
 
   var replayed = overrun.replay()
   expect List.filled_by(6, _ => probe(edit replayed)) == [true, true, true, none, true, true]
-}
-
-port Journal {
-  // Returns the run's number, from 1.
-  record(probes: [Bool?]) -> Int
-}
-
-shared type FakeJournal { runs: List<List<Bool?>> = [] }
-
-FakeJournal is Journal {
-  fn record(edit self, probes: [Bool?]) -> Int {
-    @runs.push(probes)
-    @runs.size
-  }
-}
-
-// Makes one more request if its first block is dirty.
-fn probes_by_junk(edit heap: Allocator) -> List<Bool?> {
-  first = probe(edit heap)
-  [first] + List.filled_by(if first == true { 2 } else { 1 }, _ => probe(edit heap))
 }
 
 test "each heap's own requests are refused in order, one in each run"
@@ -264,7 +225,7 @@ test "every seed gets its refusals, and the first that fails is reported" {
     Options { ..refusing, seeds },
   )
 
-  expect verdict is :exposed(finding) and finding.seed == first_seed and finding.seed != seeds[0]
+  expect finding_of(verdict).seed == first_seed and first_seed != seeds[0]
   expect is_exposed(verdict, "mixed", [junk_at(3), refusal_at(5)])
 }
 
@@ -302,17 +263,10 @@ fn works_on_a_copy(edit heap: Allocator, copying: Copying) {
   }
 }
 
-fn check_generically<E: Shown>(
-  subject: concurrent fn(edit Allocator) fails E,
-  options: Options = refusing,
-) -> Verdict {
-  check(subject, options)
-}
-
 test "a test may pass on a refusal that only a copy of its heap got" {
   copying = each(Copying.all)
   expect check((edit heap) => works_on_a_copy(edit heap, copying), refusing) == :passed
-  expect check_generically((edit heap) => works_on_a_copy(edit heap, copying)) == :passed
+  expect check_generically((edit heap) => works_on_a_copy(edit heap, copying), refusing) == :passed
 }
 
 fn works_on_a_pool(edit heap: Allocator, size: Size) {
@@ -323,13 +277,13 @@ fn works_on_a_pool(edit heap: Allocator, size: Size) {
 
 test "a test may pass on a copy's refusal of a large block too" {
   size = each(0, 1, 999, 1000, 4096, 1_048_576)
-  expect check_generically((edit heap) => works_on_a_pool(edit heap, size)) == :passed
+  expect check_generically((edit heap) => works_on_a_pool(edit heap, size), refusing) == :passed
 }
 
 fn check_pool_failing_with(words: Str) -> Verdict {
   check_generically((edit heap) => {
     works_on_a_pool(edit heap, 4096) catch OutOfMemory(_) { ensure(false, words) }
-  })
+  }, refusing)
 }
 
 test "a test may fail with the words of a copy's large refusal, but not reword them" {

@@ -2,9 +2,7 @@
 import awkward { Allocator, Options, Unmet, check, ensure }
 import random
 import sim
-import tasks
-
-const refusing = Options { refusals: 1000 }
+import ./verdicts { refusing, small_memory }
 
 port Service {
   // Each run asks this once.
@@ -72,7 +70,7 @@ fn suffers_outages(edit heap: Allocator, symptom: Symptom) {
 
 test "no outage gets a verdict that names choices, however long it is, and however runs fail" {
   sim.allow_panics(1000)
-  options = Options { ..refusing, seeds: [0, 1], limits: tasks.Limits { memory: 1 << 20 } }
+  options = Options { ..refusing, seeds: [0, 1], limits: small_memory.limits }
 
   // The check has nine runs if they all pass, and the longest outage outlasts any search.
   symptom = each(Symptom.all)
