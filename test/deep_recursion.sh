@@ -4,5 +4,5 @@
 set -e
 folder=$(mktemp -d)
 trap 'rm -r "$folder"' EXIT
-stet build tests/deep_recursion.stet -o "$folder/deep_recursion"
+stet build bench/deep_recursion.stet -o "$folder/deep_recursion"
 "$folder/deep_recursion"

@@ -1,6 +1,7 @@
 // Tries the limit on memory that a run has by default, at its real size.
-import awkward { Allocator, Choice, Options, Verdict, check, ensure }
+import awkward { Allocator, Options, check, ensure }
 import tasks
+import /tests/verdicts { ensure_exposed, ensure_overruns, ensure_passes, junk_at }
 
 // The records of this many blocks are well past the limit. If that's ever lost, giving up here
 // keeps this script from filling the machine.
@@ -24,33 +25,18 @@ fn allocates_and_frees(edit heap: Allocator) {
   for _ in 0..5_000_000 { heap.free(heap.allocate(16)) }
 }
 
-fn ensure_passes(verdict: Verdict) { ensure(verdict == :passed, "a correct test {verdict}") }
-
-fn ensure_overruns(verdict: Verdict) {
-  ensure(
-    verdict is :over_limit(overrun)
-      and overrun.seed == 0
-      and overrun.failure == "the work ran out of memory"
-      and overrun.choices() == [Choice { call: 1, quirk: :dirty_contents }],
-    "expected junk at call 1 to use up the memory, but the test {verdict}",
-  )
-}
-
 fn main() {
-  ensure_overruns(check((edit heap) => trusts_a_count(edit heap, frees_each: false)))
+  hoarding = check((edit heap) => trusts_a_count(edit heap, frees_each: false))
+  ensure_overruns(hoarding, "the work ran out of memory", [junk_at(1)])
 
-  timed = Options { limits: tasks.Limits { cpu: :total(60s) } }
-  ensure_overruns(check((edit heap) => trusts_a_count(edit heap, frees_each: true), timed))
+  with_a_minute = Options { limits: tasks.Limits { cpu: :total(60s) } }
+  churning = check((edit heap) => trusts_a_count(edit heap, frees_each: true), with_a_minute)
+  ensure_overruns(churning, "the work ran out of memory", [junk_at(1)])
 
   small = Options { capacity: 16 << 20 }
-  verdict = check((edit heap) => trusts_a_count(edit heap, frees_each: false), small)
-  ensure(
-    verdict is :exposed(finding)
-      and finding.failure == "a block of 8 bytes doesn't fit in the capacity of 16777216"
-      and finding.choices() == [Choice { call: 1, quirk: :dirty_contents }],
-    "expected junk at call 1 to fill the capacity, but the test {verdict}",
-  )
+  full = check((edit heap) => trusts_a_count(edit heap, frees_each: false), small)
+  ensure_exposed(full, "a block of 8 bytes doesn't fit in the capacity of 16777216", [junk_at(1)])
 
-  ensure_passes(check(doubles_a_block))
-  ensure_passes(check(allocates_and_frees))
+  ensure_passes(check(doubles_a_block), "doubling a block")
+  ensure_passes(check(allocates_and_frees), "ten million calls")
 }

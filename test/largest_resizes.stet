@@ -1,5 +1,6 @@
 // Tries resizes with the largest capacity full, where the default limit on memory is tightest.
-import awkward { Allocator, Options, check, ensure }
+import awkward { Allocator, Options, check }
+import /tests/verdicts { ensure_passes }
 
 const capacity = 1 << 31
 
@@ -17,10 +18,10 @@ fn drains(edit heap: Allocator, size: Size, other_count: Size, step: Size) {
   }
 }
 
-fn ensure_passes(size: Size, other_count: Size, step: Size) {
+fn try_draining(size: Size, other_count: Size, step: Size) {
   options = Options { seeds: [0], capacity }
   verdict = check((edit heap) => drains(edit heap, size, other_count, step), options)
-  ensure(verdict == :passed, "moving {size} bytes by {step} to {other_count} others {verdict}")
+  ensure_passes(verdict, "moving {size} bytes by {step} to {other_count} others")
 }
 
 // Shrinks the largest block, fills the capacity again, and then trims just one more byte.
@@ -34,10 +35,10 @@ fn main() {
   for eighths in 4..=8 {
     options = Options { seeds: [0], capacity }
     verdict = check((edit heap) => trims_the_largest(edit heap, capacity / 8 * eighths), options)
-    ensure(verdict == :passed, "trimming a byte from {eighths}/8 of the largest block {verdict}")
+    ensure_passes(verdict, "trimming a byte from {eighths}/8 of the largest block")
   }
 
-  ensure_passes(size: capacity, other_count: 1, step: 1 << 20)
-  ensure_passes(size: 1900 << 20, other_count: 100, step: 1 << 14)
-  ensure_passes(size: 1300 << 20, other_count: 1, step: 1 << 14)
+  try_draining(size: capacity, other_count: 1, step: 1 << 20)
+  try_draining(size: 1900 << 20, other_count: 100, step: 1 << 14)
+  try_draining(size: 1300 << 20, other_count: 1, step: 1 << 14)
 }

@@ -1,6 +1,6 @@
 // Tries leftovers at real sizes: from a million blocks, and from the largest one.
-import awkward { Allocator, Options, check, ensure }
-import tasks
+import awkward { Allocator, check, ensure }
+import /tests/verdicts { ensure_passes, with_memory }
 
 const block_count = 1_000_000
 
@@ -36,6 +36,5 @@ fn main() {
   recycles_a_million()
   moves_the_largest_block()
 
-  verdict = check(frees_large_blocks, Options { limits: tasks.Limits { memory: 16 << 20 } })
-  ensure(verdict == :passed, "with leftovers from large blocks, a correct test {verdict}")
+  ensure_passes(check(frees_large_blocks, with_memory(16 << 20)), "freeing large blocks")
 }

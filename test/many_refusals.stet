@@ -1,8 +1,8 @@
 // Tries refusals in a built program: a thousand on each heap, and a real limit on time.
-import awkward { Address, Allocator, Choice, Options, OutOfMemory, check, ensure }
-import tasks
-
-const refusing = Options { refusals: 1000 }
+import awkward { Address, Allocator, Options, OutOfMemory, check, ensure }
+import /tests/verdicts {
+  ensure_exposed, ensure_overruns, ensure_passes, refusal_at, refusing, timed,
+}
 
 // After a refusal, it frees its blocks, but forgets the latest if it has `forgets_at` of them.
 fn allocates_a_thousand(edit heap: Allocator, forgets_at: Size?) {
@@ -33,21 +33,12 @@ fn main() {
   start = Clock.monotonic()
   careful = check((edit heap) => allocates_a_thousand(edit heap, forgets_at: none), refusing)
   took = Clock.monotonic() - start
-  ensure(careful == :passed, "a correct test {careful}")
+  ensure_passes(careful, "code that copes with each refusal")
   ensure(took < 10s, "a thousand refusals on each heap took {took}")
 
   forgetful = check((edit heap) => allocates_a_thousand(edit heap, forgets_at: 999), refusing)
-  ensure(
-    forgetful is :exposed(finding)
-      and finding.failure == "the block from call 999 is never freed"
-      and finding.choices() == [Choice { call: 1000, quirk: :refusal }],
-    "expected a leak after a refusal at call 1000, but the test {forgetful}",
-  )
+  ensure_exposed(forgetful, "the block from call 999 is never freed", [refusal_at(1000)])
 
-  timed = Options { refusals: 2, limits: tasks.Limits { cpu: :total(200ms) } }
-  spinning = check(spins_if_refused, timed)
-  ensure(
-    spinning is :over_limit(overrun) and overrun.choices() == [Choice { call: 3, quirk: :refusal }],
-    "expected a refusal at call 3 to use up the time, but the test {spinning}",
-  )
+  spinning = check(spins_if_refused, Options { ..timed, refusals: 2 })
+  ensure_overruns(spinning, "the work used up its CPU time", [refusal_at(3)])
 }

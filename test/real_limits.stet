@@ -1,22 +1,8 @@
 // Tries what only a built program shows: real limits on time and memory, and real sizes.
-import awkward { Allocator, Canceled, Options, OutOfMemory, Verdict, check, ensure }
+import awkward { Allocator, Canceled, Options, OutOfMemory, check, ensure }
 import tasks
-
-fn ensure_blames(verdict: Verdict, call: Int, quirk: awkward.Quirk) {
-  ensure(
-    verdict is :exposed(finding) and finding.choices() == [awkward.Choice { call, quirk }],
-    "expected {quirk.name} at call {call}, but the test {verdict}",
-  )
-}
-
-fn ensure_overruns(verdict: Verdict, failure: Str) {
-  ensure(
-    verdict is :over_limit(overrun)
-      and overrun.seed == 0
-      and overrun.failure == failure
-      and overrun.choices() == [awkward.Choice { call: 1, quirk: :dirty_contents }],
-    "expected that {failure} with junk at call 1, but the test {verdict}",
-  )
+import /tests/verdicts {
+  ensure_exposed, ensure_overruns, ensure_passes, finding_of, junk_at, timed, with_memory,
 }
 
 // Waits for a lock that it never cleared.
@@ -75,18 +61,17 @@ fn gives_no_verdict<E: Shown>(subject: concurrent fn(edit Allocator) fails E) {
 }
 
 fn main() {
-  timed = Options { limits: tasks.Limits { cpu: :total(200ms) } }
-  ensure_overruns(check(spins, timed), "the work used up its CPU time")
-  small_memory = Options { limits: tasks.Limits { memory: 16 << 20 } }
-  ensure_overruns(check(hoards, small_memory), "the work ran out of memory")
-  ensure_blames(check(trusts_a_size), 1, :dirty_contents)
-  ensure_blames(check(forgets_one_of_many), 76_544, :dirty_contents)
+  ensure_overruns(check(spins, timed), "the work used up its CPU time", [junk_at(1)])
+  ensure_overruns(check(hoards, with_memory(16 << 20)), "the work ran out of memory", [junk_at(1)])
+  ensure_exposed(check(forgets_one_of_many), "a count didn't start at 0", [junk_at(76_544)])
+
+  oversized = finding_of(check(trusts_a_size))
+  ensure(oversized.choices() == [junk_at(1)], "expected junk at call 1, but {oversized}")
 
   _ = tasks.within(50ms, () => gives_no_verdict(spins))
   tasks.cancel_when(() => gives_no_verdict(waits_and_spins), () => { _ = tasks.sleep(50ms) })
 
-  verdict = check(fills_the_default_capacity, Options { seeds: [0] })
-  ensure(verdict == :passed, "with 1 GiB in use, the test {verdict}")
+  ensure_passes(check(fills_the_default_capacity, Options { seeds: [0] }), "using 1 GiB")
 
   var heap = Allocator(0, capacity: 1 << 31)
   fills_the_largest_block(edit heap)
