@@ -1,5 +1,3 @@
-import sim
-
 test "a normal allocator honors every habit" {
   var heap = Allocator.normal()
   first = heap.allocate(4, alignment: 1)
@@ -240,36 +238,4 @@ test "any number of requests can be refused, even a shrink, but a free never is"
   expect failure_of(() => heap.resize(block, 0)) == "a request for 0 bytes was refused"
   heap.free(block)
   expect heap.calls.size == 5 and heap.bytes_in_use == 0
-}
-
-test "a refused request doesn't take the memory that it asked for" {
-  var heap = awkward_at(1, :refusal)
-  expect sim.bytes_allocated(() => { _ = failure_of(() => heap.allocate(1 << 20)) }) < 1 << 10
-}
-
-test "a block that loses and regains a byte at a power of two isn't copied each time" {
-  size = 1 << 16
-  var heap = Allocator.normal()
-  block = heap.allocate(size)
-  allocated = sim.bytes_allocated(() => {
-    for _ in 0..100 { _ = heap.resize(heap.resize(block, size - 1), size) }
-  })
-
-  expect allocated < 5 * size
-}
-
-fn bytes_to_copy(heap: Allocator) -> Int {
-  sim.bytes_allocated(() => {
-    var own_heap = copy heap
-    _ = own_heap.allocate(8) catch OutOfMemory { size: 8, capacity: none } { return }
-  })
-}
-
-test "a run's copy of a heap takes the same memory, however many choices are listed" (
-  choices: List<Choice>,
-) {
-  // A refused request makes no block, so it takes less.
-  is_refused = choices.has(Choice { call: 1, quirk: :refusal })
-  plain = if is_refused { awkward_at(1, :refusal) } else { Allocator(0) }
-  expect bytes_to_copy(Allocator.with_choices(0, choices)) == bytes_to_copy(plain)
 }

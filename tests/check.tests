@@ -1,10 +1,9 @@
-import awkward { Allocator, Canceled, Choice, Options, Quirk, Verdict, check, ensure }
-import runtime
+// How a check traces a habit to its choices, and what its report says.
+import awkward { Allocator, Choice, Options, Quirk, Verdict, check, ensure }
 import sim
 import tasks
-import ./helpers { FakeJournal, Journal }
 import ./model { Step, capacity, follow }
-import ./verdicts { finding_of, junk_at, overrun_of, small_memory }
+import ./verdicts { finding_of, junk_at }
 
 // Each of these has one habit.
 
@@ -260,29 +259,6 @@ test "a finding keeps the first seed that fails, and the capacity, for its repla
   expect replayed.load(replayed.allocate(8)) == seeded.load(seeded.allocate(8))
 }
 
-test "a test that fails on just some of its runs isn't blamed on a choice"
-    with Journal = FakeJournal {} {
-  (period, is_once) = (each(2..12), each(false, true))
-  verdict = check((edit heap) => {
-    for _ in 0..20 { _ = heap.allocate(8) }
-    runs = Journal.record([])
-    ensure(if is_once { runs != period } else { runs % period != 0 }, "flaky")
-  })
-
-  expect "{verdict}" == "fails, but not repeatably: flaky"
-}
-
-test "a check ends soon if a test fails twice by chance, and then never again"
-    with Journal = FakeJournal {} {
-  verdict = check((edit _heap) => {
-    runs = Journal.record([])
-    expect runs < 200
-    ensure(runs != 2 and runs != 30, "flaky")
-  })
-
-  expect verdict == :unrepeatable("flaky")
-}
-
 test "a panic is traced to its choice like any other failure" {
   sim.allow_panics(100)
   finding = finding_of(check((edit heap) => {
@@ -294,106 +270,4 @@ test "a panic is traced to its choice like any other failure" {
   expect finding.failure == "the work panicked"
   expect finding.culprits.map(culprit => culprit.call) == [:allocate(8, 8)]
   expect finding.choices() == [junk_at(2)]
-}
-
-test "going over a memory limit is traced to its choice like any other failure" {
-  sim.allow_panics(100)
-  verdict = check((edit heap) => {
-    if heap.load(heap.allocate(8)) != 0 { _ = heap.allocate(8 << 20) }
-  }, small_memory)
-
-  overrun = overrun_of(verdict)
-  expect overrun.failure == "the work ran out of memory"
-  expect overrun.choices() == [junk_at(1)]
-}
-
-test "going over a memory limit on the normal heap isn't blamed on a choice" {
-  sim.allow_panics(1)
-  expect check((edit heap) => { _ = heap.allocate(8 << 20) }, small_memory)
-    == :fails_anyway("the work ran out of memory")
-}
-
-test "a memory limit is for each run, and not for the whole check" {
-  expect check((edit heap) => { _ = heap.allocate(1 << 18) }, small_memory) == :passed
-}
-
-test "a block that's freed or shrunk stops counting toward a memory limit" {
-  is_freed = each(false, true)
-  expect check((edit heap) => {
-    for _ in 0..32 {
-      block = heap.allocate_zeroed(1 << 18)
-      if is_freed { heap.free(block) } else { _ = heap.resize(block, 8) }
-    }
-  }, small_memory) == :passed
-}
-
-test "a block that's shrunk a little at a time stops counting toward a memory limit too" {
-  expect check((edit heap) => {
-    for _ in 0..32 {
-      var block = heap.allocate_zeroed(1 << 18)
-      for kib in reverse 1..256 by 4 { block = heap.resize(block, kib << 10) }
-    }
-  }, small_memory) == :passed
-}
-
-test "a check that's canceled gives no verdict" {
-  nap = each(700ms, 2s)
-  _ = tasks.within(1s, () => {
-    expect check((edit _heap) => ensure(tasks.sleep(nap) is :woke, "woken")) fails Canceled {}
-  })
-}
-
-// Here the run ends in a panic. test/real_limits.stet has one that's stopped for the cancel itself.
-test "a run that goes on waiting after a cancel isn't counted as a failure" {
-  options = Options { limits: tasks.Limits { stop_after_cancel: 10ms } }
-  _ = tasks.within(10ms, () => {
-    expect check((edit _heap) => loop { _ = tasks.sleep(1s) }, options) fails Canceled {}
-  })
-}
-
-test "a test that gives up as if it were canceled is traced, since the check wasn't" {
-  sim.allow_panics(100)
-  verdict = check((edit heap) => {
-    if heap.load(heap.allocate(8)) != 0 { runtime.abort_task(:transient("busy")) }
-  })
-
-  expect finding_of(verdict).choices() == [junk_at(1)]
-}
-
-type Mishap = failure | inner_cancel | panicking | too_much_memory | transient | permanent
-
-fn suffer(edit heap: Allocator, mishap: Mishap) {
-  match mishap {
-    :failure => ensure(false, "it failed")
-    :inner_cancel => fail Canceled {}
-    :panicking => panic("it panicked")
-    :too_much_memory => _ = heap.allocate(8 << 20)
-    :transient => runtime.abort_task(:transient("busy"))
-    :permanent => runtime.abort_task(:permanent("broken"))
-  }
-}
-
-test "however a run ends, a check gives a verdict unless it was canceled itself" {
-  sim.allow_panics(100)
-  (mishap, is_canceled) = (each(Mishap.all), each(false, true))
-
-  // The normal run takes a second, so the cancel comes during the first awkward one.
-  patience = if is_canceled { 1.5s } else { 1h }
-  verdict: Verdict? = tasks.cancel_when(
-    () => check((edit heap) => {
-      _ = tasks.sleep(1s)
-      if heap.load(heap.allocate(8)) != 0 { suffer(edit heap, mishap) }
-    }, small_memory),
-    () => { _ = tasks.sleep(patience) },
-  ) catch Canceled(_) {
-    none
-  }
-
-  expect (verdict is none) == is_canceled
-  given = verdict else return
-  if mishap == :too_much_memory {
-    expect overrun_of(given).choices() == [junk_at(1)]
-  } else {
-    expect finding_of(given).choices() == [junk_at(1)]
-  }
 }

@@ -1,3 +1,4 @@
+// The allocator against the plain model of its contract.
 import awkward { Allocator, Choice, Quirk }
 import ./model { Step, capacity, follow, long_walk, refused_calls }
 

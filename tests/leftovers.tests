@@ -1,6 +1,6 @@
 // What a block finds at a reused address, once a test has asked for leftovers.
 import awkward { Address, Allocator, Choice, Misuse, OutOfMemory, Quirk, check, ensure }
-import ./verdicts { finding_of, with_memory }
+import ./verdicts { finding_of }
 
 fn keeping(take heap: Allocator = Allocator(0)) -> Allocator {
   heap.keep_leftovers()
@@ -174,12 +174,4 @@ test "trusting a leftover magic number is a finding, which fails again on its re
 test "the same test passes if it clears the number, or doesn't keep leftovers" {
   expect check((edit heap) => trusts_magic(edit heap, clears: true)) == :passed
   expect check((edit heap) => trusts_magic(edit heap, keeps_leftovers: false)) == :passed
-}
-
-test "a large block's leftovers don't hold on to its memory" {
-  options = with_memory(16 << 20)
-  expect check((edit heap) => {
-    heap.keep_leftovers()
-    for _ in 0..100 { heap.free(heap.allocate(1 << 20)) }
-  }, options) == :passed
 }

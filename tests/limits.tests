@@ -2,12 +2,36 @@
 import awkward { Allocator, Options, Verdict, check, ensure }
 import sim
 import tasks
-import ./helpers { is_fresh_block_dirty }
+import ./helpers { asks_twice, is_fresh_block_dirty, probe }
 import ./model { Step, capacity, follow }
-import ./verdicts { finding_of, is_exposed, junk_at, overrun_of, small_memory, timed, with_memory }
+import ./verdicts {
+  finding_of, is_exposed, junk_at, overrun_of, refusal_at, refusing, small_memory, timed,
+  with_memory,
+}
 
 fn spin() {
   loop {}
+}
+
+test "going over a memory limit is traced to its choice like any other failure" {
+  sim.allow_panics(100)
+  verdict = check((edit heap) => {
+    if heap.load(heap.allocate(8)) != 0 { _ = heap.allocate(8 << 20) }
+  }, small_memory)
+
+  overrun = overrun_of(verdict)
+  expect overrun.failure == "the work ran out of memory"
+  expect overrun.choices() == [junk_at(1)]
+}
+
+test "going over a memory limit on the normal heap isn't blamed on a choice" {
+  sim.allow_panics(1)
+  expect check((edit heap) => { _ = heap.allocate(8 << 20) }, small_memory)
+    == :fails_anyway("the work ran out of memory")
+}
+
+test "a memory limit is for each run, and not for the whole check" {
+  expect check((edit heap) => { _ = heap.allocate(1 << 18) }, small_memory) == :passed
 }
 
 // It keeps to the contract.
@@ -229,6 +253,41 @@ test "only the seed's run decides whether the search stops at a fourth choice" {
   } else {
     expect finding_of(verdict).choices() == [junk_at(1), junk_at(2), junk_at(3), junk_at(4)]
   }
+}
+
+test "an endless loop after a refusal is an overrun" {
+  sim.allow_panics(100)
+  options = Options { ..timed, refusals: 2 }
+  verdict = check((edit heap) => asks_twice(edit heap, (edit _heap) => loop {}), options)
+  expect overrun_of(verdict).choices() == [refusal_at(3)]
+  expect not "{verdict}".contains("assumes")
+}
+
+// Uses up its memory if the first `count` blocks are dirty, and the next one is refused.
+fn hoards_after(edit heap: Allocator, count: Size) {
+  probes = List.filled_by(count, _ => probe(edit heap))
+  if probe(edit heap) is none and probes.all(is_dirty => is_dirty == true) {
+    _ = heap.allocate(8 << 20)
+  }
+}
+
+test "an overrun names a refusal and two other choices" {
+  sim.allow_panics(100)
+  options = Options { ..refusing, limits: small_memory.limits }
+  verdict = check((edit heap) => hoards_after(edit heap, 2), options)
+  expect overrun_of(verdict).choices() == [junk_at(1), junk_at(3), refusal_at(5)]
+}
+
+test "an overrun that takes a refusal and three more names none, and its replay has the refusal" {
+  sim.allow_panics(100)
+  options = Options { ..refusing, limits: small_memory.limits }
+  verdict = check((edit heap) => hoards_after(edit heap, 3), options)
+  overrun = overrun_of(verdict)
+  expect overrun.seed == 0 and overrun.culprits.is_empty()
+  expect overrun.failure == "the work ran out of memory"
+
+  var replayed = overrun.replay()
+  expect List.filled_by(6, _ => probe(edit replayed)) == [true, true, true, none, true, true]
 }
 
 // Checks a test that asks for this much memory outside its heap. It's never touched, so it only

@@ -3,9 +3,7 @@ import awkward { Allocator, Misuse, Options, OutOfMemory, Verdict, check, ensure
 import runtime
 import sim
 import ./helpers { FakeJournal, Journal, asks_twice, check_generically, probe, probes_by_junk }
-import ./verdicts {
-  finding_of, is_exposed, junk_at, overrun_of, refusal_at, refusing, small_memory, timed,
-}
+import ./verdicts { finding_of, is_exposed, junk_at, refusal_at, refusing }
 
 fn writes_through_null(edit heap: Allocator) {
   first = heap.allocate(8)
@@ -58,14 +56,6 @@ test "a panic after a refusal is a finding, and a free doesn't count as a reques
   )
 
   expect is_exposed(verdict, "the work panicked", [refusal_at(3)])
-}
-
-test "an endless loop after a refusal is an overrun" {
-  sim.allow_panics(100)
-  options = Options { ..timed, refusals: 2 }
-  verdict = check((edit heap) => asks_twice(edit heap, (edit _heap) => loop {}), options)
-  expect overrun_of(verdict).choices() == [refusal_at(3)]
-  expect not "{verdict}".contains("assumes")
 }
 
 test "an abort after a refusal is a finding, even with the refusal's words" {
@@ -162,39 +152,6 @@ test "the normal heap comes before the seeds, whichever has the earlier request"
   expect is_exposed(verdict, "refused", [refusal_at(5)])
 }
 
-// Uses up its memory if the first `count` blocks are dirty, and the next one is refused.
-fn hoards_after(edit heap: Allocator, count: Size) {
-  probes = List.filled_by(count, _ => probe(edit heap))
-  if probe(edit heap) is none and probes.all(is_dirty => is_dirty == true) {
-    _ = heap.allocate(8 << 20)
-  }
-}
-
-test "an overrun names a refusal and two other choices" {
-  sim.allow_panics(100)
-  verdict = check((edit heap) => hoards_after(edit heap, 2), Options {
-    ..refusing,
-    limits: small_memory.limits,
-  })
-
-  expect overrun_of(verdict).choices() == [junk_at(1), junk_at(3), refusal_at(5)]
-}
-
-test "an overrun that takes a refusal and three more names none, and its replay has the refusal" {
-  sim.allow_panics(100)
-  verdict = check((edit heap) => hoards_after(edit heap, 3), Options {
-    ..refusing,
-    limits: small_memory.limits,
-  })
-
-  overrun = overrun_of(verdict)
-  expect overrun.seed == 0 and overrun.culprits.is_empty()
-  expect overrun.failure == "the work ran out of memory"
-
-  var replayed = overrun.replay()
-  expect List.filled_by(6, _ => probe(edit replayed)) == [true, true, true, none, true, true]
-}
-
 test "each heap's own requests are refused in order, one in each run"
     with Journal = FakeJournal {} {
   options = Options { ..refusing, seeds: [0] }
@@ -227,19 +184,6 @@ test "every seed gets its refusals, and the first that fails is reported" {
 
   expect finding_of(verdict).seed == first_seed and first_seed != seeds[0]
   expect is_exposed(verdict, "mixed", [junk_at(3), refusal_at(5)])
-}
-
-test "a test that fails just once after a refusal isn't blamed on it"
-    with Journal = FakeJournal {} {
-  fluke = each(3..=7)
-  verdict = check(
-    (edit heap) => {
-      ensure(Journal.record(probes_by_junk(edit heap)) != fluke, "flaky")
-    },
-    Options { ..refusing, seeds: [0] },
-  )
-
-  expect verdict == :unrepeatable("flaky")
 }
 
 // How a test lets another heap get its refusal. Each of these keeps to the contract.

@@ -1,7 +1,8 @@
-// Tests that fail in spells, for a reason that has nothing to do with the heap.
+// Tests that fail by chance or in spells, for a reason that has nothing to do with the heap.
 import awkward { Allocator, Options, Unmet, check, ensure }
 import random
 import sim
+import ./helpers { FakeJournal, Journal, probes_by_junk }
 import ./verdicts { refusing, small_memory }
 
 port Service {
@@ -91,4 +92,40 @@ test "of 1,000 checks with a service that comes and goes, five at most give a fi
   }
 
   expect findings <= 5
+}
+
+test "a test that fails on just some of its runs isn't blamed on a choice"
+    with Journal = FakeJournal {} {
+  (period, is_once) = (each(2..12), each(false, true))
+  verdict = check((edit heap) => {
+    for _ in 0..20 { _ = heap.allocate(8) }
+    runs = Journal.record([])
+    ensure(if is_once { runs != period } else { runs % period != 0 }, "flaky")
+  })
+
+  expect "{verdict}" == "fails, but not repeatably: flaky"
+}
+
+test "a check ends soon if a test fails twice by chance, and then never again"
+    with Journal = FakeJournal {} {
+  verdict = check((edit _heap) => {
+    runs = Journal.record([])
+    expect runs < 200
+    ensure(runs != 2 and runs != 30, "flaky")
+  })
+
+  expect verdict == :unrepeatable("flaky")
+}
+
+test "a test that fails just once after a refusal isn't blamed on it"
+    with Journal = FakeJournal {} {
+  fluke = each(3..=7)
+  verdict = check(
+    (edit heap) => {
+      ensure(Journal.record(probes_by_junk(edit heap)) != fluke, "flaky")
+    },
+    Options { ..refusing, seeds: [0] },
+  )
+
+  expect verdict == :unrepeatable("flaky")
 }
