@@ -190,6 +190,31 @@ test "an address isn't reused for a block that it would misalign" {
   expect heap.allocate(8, alignment: 2) % 2 == 0
 }
 
+test "a misaligned address isn't skipped for an earlier one, and both stay on offer" {
+  var heap = Allocator(0)
+  (first, second) = (heap.allocate(8), heap.allocate(8, alignment: 1))
+  heap.free(first)
+  heap.free(second)
+  expect heap.allocate(8) < min(first, second)
+  expect heap.allocate(8, alignment: 1) == second
+  expect heap.allocate(8) == first
+}
+
+test "a copy of a heap resizes its own block, even if that has spare room" {
+  var heap = Allocator.normal()
+  block = heap.allocate(1024)
+  heap.bytes(block, 1024).fill(7)
+  _ = heap.resize(block, 1025)
+
+  var other = copy heap
+  _ = other.resize(block, 1100)
+  _ = heap.resize(heap.resize(block, 100), 1100)
+  expect other.bytes(block, 1100) == List.filled(1024, u8(7)) + List.filled(76, u8(0))
+  expect heap.bytes(block, 1100) == List.filled(100, u8(7)) + List.filled(1000, u8(0))
+  expect other.bytes_in_use == 1100 and heap.bytes_in_use == 1100
+  expect other.calls.size == 3 and heap.calls.size == 4
+}
+
 test "the calls that succeed are listed in order" {
   var heap = Allocator(0)
   heap.free(heap.resize(heap.allocate(24), 10))

@@ -8,6 +8,11 @@ test "a choice is found again by its position" (choice: Choice) {
   expect Choice.at(choice.position()) == choice
 }
 
+test "a choice has the same position in every release" {
+  expect Quirk.all.map(quirk => Choice { call: 2, quirk }.position())
+    == [12, 13, 14, 15, 16, 17, -3]
+}
+
 test "seed 0 draws every choice but a refusal" {
   expect awkward_calls(Plan(0, Int.max_value(), []), each(drawn_quirks())).size == 200
 }

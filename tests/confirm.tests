@@ -1,8 +1,8 @@
 // README.md promises five runs with a finding's choices, and five without each one.
-import awkward { Allocator, check, ensure }
+import awkward { Allocator, Verdict, check, ensure }
 import sim
 import ./helpers { FakeJournal, Journal, is_fresh_block_dirty }
-import ./verdicts { small_memory }
+import ./verdicts { is_exposed, junk_at, overrun_of, small_memory }
 
 with Journal = FakeJournal {}
 
@@ -45,7 +45,7 @@ test "there's no finding if all five runs of one set disagree with the search" {
 }
 
 // Goes over its limit on memory just when `needs_a_clean_block` fails.
-fn check_overrun(flukes: [Int]) -> awkward.Verdict {
+fn check_overrun(flukes: [Int]) -> Verdict {
   check(
     (edit heap) => needs_a_clean_block(edit heap, flukes) catch _ { _ = heap.allocate(8 << 20) },
     small_memory,
@@ -59,4 +59,26 @@ test "an overrun's choices get the same runs, and none of those may disagree" {
 
   fluke = 2 * Journal.runs.size - each(0..15)
   expect check_overrun([fluke]) == :unrepeatable("the work ran out of memory")
+}
+
+// Fails with its run's number if its block is dirty, and goes over its limit first in one run.
+fn check_numbered(greedy_run: Int?) -> Verdict {
+  check((edit heap) => {
+    run = Journal.record([])
+    if not is_fresh_block_dirty(edit heap) { return }
+    if run == greedy_run { _ = heap.allocate(8 << 20) }
+    ensure(false, "run {run}")
+  }, small_memory)
+}
+
+test "a finding has the failure of the first of its five runs" {
+  sim.allow_panics(1)
+  expect is_exposed(check_numbered(greedy_run: each(none, 13)), "run 12", [junk_at(1)])
+  expect Journal.runs.size == 21
+}
+
+test "the first of the five runs makes the verdict an overrun" {
+  sim.allow_panics(1)
+  overrun = overrun_of(check_numbered(greedy_run: 12))
+  expect overrun.failure == "the work ran out of memory" and overrun.choices() == [junk_at(1)]
 }

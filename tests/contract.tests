@@ -1,5 +1,5 @@
 // The allocator against the plain model of its contract.
-import awkward { Allocator, Choice, Quirk }
+import awkward { Allocator, Choice, Quirk, check }
 import ./model { Step, capacity, follow, long_walk, refused_calls }
 
 type EarlyCall = Size where it <= 12
@@ -72,4 +72,9 @@ test "a refused request changes nothing, whatever other quirks its call has" (se
     .flat_map(at_call => at_call.filter(c => c.quirk != :refusal or refused.has(c.call)))
   var heap = Allocator.with_choices(seed, choices, capacity)
   _ = follow(edit heap, long_walk(seed)[..60], refused)
+}
+
+test "freeing 0 is a breach" {
+  expect "{check((edit heap) => heap.free(0))}"
+    == "fails even on a normal heap: no block starts at 0x0"
 }

@@ -1,7 +1,7 @@
 // A block that's left live after a refusal.
 import awkward { Address, Allocator, Options, OutOfMemory, Verdict, check }
 import ./helpers { check_generically }
-import ./verdicts { finding_of, junk_at, refusal_at, refusing }
+import ./verdicts { finding_of, is_exposed, junk_at, refusal_at, refusing }
 
 // Returns the lines of a report, without those that give an assumption.
 fn report(verdict: Verdict) -> List<Text> {
@@ -135,4 +135,20 @@ test "a leak in a run with nothing refused isn't blamed while a failure is narro
   )
 
   expect finding_of(verdict).choices() == [junk_at(1), refusal_at(2)]
+}
+
+// Leaks if it's refused. Otherwise it goes on with a heap of its own, which refuses one call.
+fn swaps_its_heap(edit heap: Allocator, refused_call: Size) {
+  allocates_two(edit heap, :pass_on)
+  heap = Allocator.with_choices(0, [refusal_at(refused_call)])
+  block = insist(edit heap, 8)
+  heap.free(heap.resize(block, 16) catch OutOfMemory(_) { block })
+}
+
+test "no leaks are judged if a heap of the test's own making refuses a new block" {
+  expect check((edit heap) => swaps_its_heap(edit heap, refused_call: 1), refusing) == :passed
+
+  resize_or_free = each(2, 3)
+  verdict = check((edit heap) => swaps_its_heap(edit heap, resize_or_free), refusing)
+  expect is_exposed(verdict, "the block from call 1 is never freed", [refusal_at(2)])
 }

@@ -1,6 +1,6 @@
 // What a block finds at a reused address, once a test has asked for leftovers.
 import awkward { Address, Allocator, Choice, Misuse, OutOfMemory, Quirk, check, ensure }
-import ./verdicts { finding_of }
+import ./verdicts { finding_of, is_exposed, refusal_at, refusing }
 
 fn keeping(take heap: Allocator = Allocator(0)) -> Allocator {
   heap.keep_leftovers()
@@ -174,4 +174,40 @@ test "trusting a leftover magic number is a finding, which fails again on its re
 test "the same test passes if it clears the number, or doesn't keep leftovers" {
   expect check((edit heap) => trusts_magic(edit heap, clears: true)) == :passed
   expect check((edit heap) => trusts_magic(edit heap, keeps_leftovers: false)) == :passed
+}
+
+fn trusts_magic_at(edit heap: Allocator, offset: Int, frees_name: Bool) {
+  heap.keep_leftovers()
+  (object, name) = (heap.allocate(128), heap.allocate(40))
+  heap.store(object + offset, magic)
+  heap.free(object)
+  if frees_name { heap.free(name) }
+  ensure(heap.load(heap.allocate(128) + offset) != magic, "found the number")
+}
+
+test "a magic number is only found in the first 64 bytes of the last block to be freed" {
+  verdict = check((edit heap) => trusts_magic_at(edit heap, 56, frees_name: false))
+  expect is_exposed(verdict, "found the number", at(4, [:dirty_contents, :immediate_reuse]))
+  expect check((edit heap) => trusts_magic_at(edit heap, 64, frees_name: false)) == :passed
+  expect check((edit heap) => trusts_magic_at(edit heap, 56, frees_name: true)) == :passed
+}
+
+fn falls_back_on_allocate(edit heap: Allocator) {
+  heap.keep_leftovers()
+  object = heap.allocate(16)
+  heap.store(object, magic)
+  heap.free(object)
+
+  block = heap.allocate_zeroed(16) catch OutOfMemory(_) { heap.allocate(16) }
+  number = heap.load(block)
+  heap.free(block)
+  ensure(number != magic, "found the number")
+}
+
+test "a zeroed block that's refused leaves the leftovers for the next request" {
+  expect check(falls_back_on_allocate) == :passed
+
+  verdict = check(falls_back_on_allocate, refusing)
+  choices = [refusal_at(3)] + at(4, [:dirty_contents, :immediate_reuse])
+  expect finding_of(verdict).seed == 0 and is_exposed(verdict, "found the number", choices)
 }

@@ -297,3 +297,35 @@ test "a refusal from a heap of the test's own making is an ordinary failure" {
 
   expect verdict == :fails_anyway("a request for 8 bytes was refused")
 }
+
+fn frees_null(edit heap: Allocator, skips_null: Bool) {
+  first = heap.allocate(8)
+  second = heap.allocate(16) catch OutOfMemory(_) { 0 }
+  if second != 0 or not skips_null { heap.free(second) }
+  heap.free(first)
+}
+
+test "a free of null is traced to its refusal" {
+  expect check((edit heap) => frees_null(edit heap, skips_null: false)) == :passed
+
+  verdict = check((edit heap) => frees_null(edit heap, skips_null: false), refusing)
+  expect is_exposed(verdict, "no block starts at 0x0", [refusal_at(2)])
+  expect check((edit heap) => frees_null(edit heap, skips_null: true), refusing) == :passed
+}
+
+fn retries_once(edit heap: Allocator) {
+  block = heap.allocate(8) catch OutOfMemory(_) {
+    heap.allocate(8) catch OutOfMemory(_) { 0 }
+  }
+
+  heap.store(block, 1)
+  heap.free(block)
+}
+
+test "a check misses what only a second refusal breaks, but a heap can be given both" {
+  expect check(retries_once, refusing) == :passed
+
+  var heap = Allocator.with_choices(0, [refusal_at(1), refusal_at(2)])
+  expect retries_once(edit heap) fails Misuse.out_of_bounds(0, 8)
+  expect heap.calls.size == 2 and heap.bytes_in_use == 0
+}
