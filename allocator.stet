@@ -102,7 +102,7 @@ pub fn Allocator.new(seed: Int = 0, capacity: Capacity = default_capacity) -> Al
 
   claim result.never_refuses()
 
-  Allocator.following(Plan(seed, Int.max_value(), []), capacity)
+  Allocator.following(Plan(seed, :everything, []), capacity)
 }
 
 // Returns an allocator whose choices are all normal.
@@ -122,7 +122,7 @@ pub fn Allocator.with_choices(
 ) -> Allocator {
   claim result.is_new_with(seed, choices, capacity)
 
-  Allocator.following(Plan(seed, 0, choices.map(choice => choice.position())), capacity)
+  Allocator.following(Plan(seed, :nothing, choices), capacity)
 }
 
 // Returns a seed's own allocator, except that it refuses one call, if it's given one.
@@ -135,7 +135,7 @@ internal fn Allocator.seeded(seed: Int, refused_call: Size?, capacity: Capacity)
   }
 
   call = refused_call else return Allocator(seed, capacity)
-  Allocator.following(Plan(seed, Int.max_value(), [Choice.refusal(call).position()]), capacity)
+  Allocator.following(Plan(seed, :everything, [Choice.refusal(call)]), capacity)
 }
 
 internal fn Allocator.following(take plan: Plan, capacity: Capacity) -> Allocator {
@@ -339,7 +339,7 @@ pub fn Allocator.store(edit self, address: Address, value: Int) fails Misuse {
   @bytes(address, 8).store_le64(0, u64.wrap(value))
 }
 
-internal fn Allocator.may_refuse(self) -> Bool { @plan.may_refuse }
+internal fn Allocator.may_refuse(self) -> Bool { @plan.may_refuse() }
 
 // Returns the failure of each request that this heap has refused.
 internal fn Allocator.refusals(self) -> List<OutOfMemory> {

@@ -5,7 +5,7 @@ pub module
 
 import tasks
 import ./allocator { default_capacity }
-import ./plan { Plan }
+import ./plan { Suspects }
 import ./search
 import ./space
 import ./verdict
@@ -286,14 +286,15 @@ fn narrow_down<E: Shown>(
     none
   }
 
+  suspects = Suspects { seed, refused_call }
   outcome = search.isolate(max_choices, (end, kept) => {
-    heap = Allocator.following(Plan.searched(seed, refused_call, end, kept), capacity)
+    heap = Allocator.following(suspects.plan(end, kept), capacity)
     run(subject, heap, limits, judges_leaks) is :failed(_)
   })
 
   match outcome {
-    :found(positions) => {
-      choices = positions.map(position => Choice.searched(position, refused_call))
+    :found(ranks) => {
+      choices = ranks.map(rank => suspects.at(rank))
       confirm(subject, seed, choices, options, judges_leaks) else :unrepeatable(failure.text)
     }
     :too_many =>

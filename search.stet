@@ -1,13 +1,13 @@
 // Finds which of a failing run's choices matter, by returning the others to normal.
 //
-// A choice is known here only by its position, and a run only by whether it fails. A run that
+// A choice is known here only by its rank, and a run only by whether it fails. A run that
 // panics can't say which choices it met, so the search doesn't ask.
 
 // No run gets this far, so a failure that hasn't come back by here isn't going to.
-const last_position = 1 << 48
+const last_rank = 1 << 48
 
 pub type Outcome =
-  // Rising positions whose choices make the test fail, while it passes without any one of them.
+  // Rising ranks whose choices make the test fail, while it passes without any one of them.
   | found(List<Int>)
   // The search came to need more choices than it was allowed.
   | too_many
@@ -20,27 +20,27 @@ pub fn isolate<E>(max_choices: Size? = none, fails_with: fn(Int, [Int]) -> Bool 
     fails E {
   claim if succeeds and result is :found(kept) { was_seen_to_fail(0, kept) and needs_each(kept) }
   claim if succeeds and result is :found(kept) and max_choices is some(most) { kept.size <= most }
-  claim if succeeds and result is :found(kept) { are_positions(kept) }
+  claim if succeeds and result is :found(kept) { are_ranks(kept) }
   claim if succeeds and result is :too_many {
     max_choices is some(most) and was_seen_to_need_more_than(most)
   }
 
   claim if succeeds and result is :unrepeatable {
-    (attempt(last_position) called and attempt never returned true) or was_seen_to_differ()
+    (attempt(last_rank) called and attempt never returned true) or was_seen_to_differ()
   }
 
   var end = 16
   while not attempt(end, [], fails_with) {
-    invariant end.is_power_of_two() and end <= last_position and attempt never returned true
+    invariant end.is_power_of_two() and end <= last_rank and attempt never returned true
 
-    if end >= last_position { return :unrepeatable }
+    if end >= last_rank { return :unrepeatable }
     end *= 2
   }
 
   // Each pass finds the last choice that the test needs.
   var kept = List<Int>()
   while end > 0 and not attempt(0, kept, fails_with) {
-    invariant end >= 0 and was_seen_to_fail(end, kept) and are_positions(kept)
+    invariant end >= 0 and was_seen_to_fail(end, kept) and are_ranks(kept)
 
     // After a chance failure, every earlier choice would seem needed, and each would take a pass.
     if not kept.is_empty() and not attempt(end, kept, fails_with) { return :unrepeatable }
@@ -70,12 +70,12 @@ fn drop_unneeded<E>(take kept: List<Int>, fails_with: fn(Int, [Int]) -> Bool fai
   }
 
   claim if succeeds { result.size <= (old kept).size }
-  claim if succeeds and are_positions(old kept) { are_positions(result) }
+  claim if succeeds and are_ranks(old kept) { are_ranks(result) }
 
   loop {
     size_before = kept.size
     for index in reverse 0..size_before {
-      invariant if are_positions(old kept) { are_positions(kept) }
+      invariant if are_ranks(old kept) { are_ranks(kept) }
 
       fewer = without(kept, index)
       if attempt(0, fewer, fails_with) { kept = fewer }
@@ -96,15 +96,15 @@ pub fn without<T: Copy>(items: [T], index: Size) -> List<T> {
   items[..index] + items[index + 1..]
 }
 
-spec fn are_positions(numbers: [Int]) -> Bool {
+spec fn are_ranks(numbers: [Int]) -> Bool {
   every number in numbers { number >= 0 }
 }
 
 // Whether a run failed with just these choices, whichever of them it listed.
 spec fn was_seen_to_fail(end: Int, kept: [Int]) -> Bool {
   any attempt(run_end, run_kept) returned true {
-    every position: Size {
-      (position < run_end or run_kept.has(position)) == (position < end or kept.has(position))
+    every rank: Size {
+      (rank < run_end or run_kept.has(rank)) == (rank < end or kept.has(rank))
     }
   }
 }

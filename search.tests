@@ -1,10 +1,10 @@
-fn is_awkward(position: Int, end: Int, kept: [Int]) -> Bool { position < end or kept.has(position) }
+fn is_awkward(rank: Int, end: Int, kept: [Int]) -> Bool { rank < end or kept.has(rank) }
 
 // A test that depends on four choices is a table with a bit for each set of them.
 fn table_fails(outcomes: Int, end: Int, kept: [Int]) -> Bool {
   var set = 0
-  for position in 0..4 {
-    if is_awkward(position, end, kept) { set += 1 << position }
+  for rank in 0..4 {
+    if is_awkward(rank, end, kept) { set += 1 << rank }
   }
 
   (outcomes >> set) % 2 == 1
@@ -17,24 +17,21 @@ test "for every test of four choices, the result fails, and passes without any o
     :found(kept) = outcome else panic("nothing found")
     expect table_fails(outcomes, 0, kept) and kept.is_sorted()
     for dropped in kept {
-      expect not table_fails(outcomes, 0, kept.filter(p => p != dropped))
+      expect not table_fails(outcomes, 0, kept.filter(rank => rank != dropped))
     }
   }
 }
 
-test "it finds exactly the choices that a failure needs" (positions: List<u32>) {
-  needed = Set.of(positions.map(position => Int(position))).keys().sorted()
-  expect isolate((end, kept) => needed.all(position => is_awkward(position, end, kept)))
-    == :found(needed)
+test "it finds exactly the choices that a failure needs" (ranks: List<u32>) {
+  needed = Set.of(ranks.map(rank => Int(rank))).keys().sorted()
+  expect isolate((end, kept) => needed.all(rank => is_awkward(rank, end, kept))) == :found(needed)
 }
 
 test "it stops just when a failure needs more choices than it may find" {
   (count, max_choices) = (each(0..6), each(0..6))
   needed = List.filled_by(count, i => 100 * i + 7)
-  expect isolate(
-    max_choices,
-    (end, kept) => needed.all(position => is_awkward(position, end, kept)),
-  ) == if count <= max_choices { Outcome.found(needed) } else { :too_many }
+  expect isolate(max_choices, (end, kept) => needed.all(rank => is_awkward(rank, end, kept)))
+    == if count <= max_choices { Outcome.found(needed) } else { :too_many }
 }
 
 test "one choice in a million takes a few dozen runs" {
@@ -49,7 +46,7 @@ test "one choice in a million takes a few dozen runs" {
 }
 
 test "of several choices that each break the test, it finds the earliest" {
-  found = isolate((end, kept) => [70, 12, 400].any(position => is_awkward(position, end, kept)))
+  found = isolate((end, kept) => [70, 12, 400].any(rank => is_awkward(rank, end, kept)))
   expect found is :found([12])
 }
 
