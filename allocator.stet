@@ -1,9 +1,10 @@
 // The allocator that a test is given. README.md states its contract.
 import random
+import ./memory { max_size }
 import ./plan { Choice, Plan, Quirk }
 import ./space {
-  Address, Alignment, Block, Direction, Misuse, Offset, Space, is_inside, keeps, max_size,
-  offset_limit, offset_sets_alignment, out_of_addresses,
+  Address, Alignment, Block, Direction, Misuse, Offset, Space, is_inside, keeps, offset_limit,
+  offset_sets_alignment, out_of_addresses,
 }
 
 // A normal block starts on a cache line, which is as much as most allocators give a small one.
@@ -384,7 +385,7 @@ fn Allocator.choice(self, quirk: Quirk) -> Choice { Choice { call: @calls.size, 
 fn Allocator.chooses(self, quirk: Quirk) -> Bool { @plan.is_awkward(@choice(quirk)) }
 
 fn Allocator.new_block(self, size: Size, alignment: Alignment) -> Block {
-  Block { contents: List.filled(size, u8(0)), alignment, origin: @calls.size }
+  Block(List.filled(size, u8(0)), alignment, origin: @calls.size)
 }
 
 fn Allocator.resize_in_place(edit self, address: Address, old_size: Size, size: Size) fails Misuse {

@@ -5,6 +5,7 @@ pub module
 
 import tasks
 import ./allocator { default_capacity }
+import ./memory
 import ./plan { Suspects }
 import ./search
 import ./space
@@ -32,10 +33,6 @@ const confirmations = 5
 // Listing them all could take thousands of runs, and wouldn't point at any one call.
 const max_choices_over_limit = 3
 
-// By default, a run may use this much more memory than the capacity, for the allocator's records
-// and the test's own data.
-const memory_allowance = 2 << 30
-
 pub data Options {
   // The test is run with each of these, until it fails.
   seeds: List<Int> = List.filled_by(16, seed => seed),
@@ -50,7 +47,7 @@ pub data Options {
 
 fn Options.limits_on_run(self) -> tasks.Limits {
   if @limits.memory != tasks.Limits {}.memory { return @limits }
-  tasks.Limits { ..@limits, memory: @capacity + memory_allowance }
+  tasks.Limits { ..@limits, memory: memory.default_limit(@capacity) }
 }
 
 // A check was canceled, or the program began to shut down, before it had a verdict.

@@ -7,17 +7,13 @@
 //
 // Slots are opened outward from the middle. The one with index i is number middle + (i + 1) if
 // it's above all the earlier ones, or middle - (i + 1) if it's below them.
+import ./memory { max_size }
 
 const slot_size = 1 << 32
 const middle_slot = 1 << 29
 
-// Together, these leave unused addresses at the end of every slot.
+// With a block of `max_size`, this leaves unused addresses at the end of every slot.
 pub const offset_limit = 1 << 30
-pub const max_size = 1 << 31
-
-// By default, a run with the largest capacity may hold this much in blocks, and have a little left
-// for the allocator's records.
-const max_memory = 2 * max_size - (512 << 10)
 
 pub type Address = Int
 pub type Offset = Int where 0 <= it < offset_limit
@@ -51,11 +47,39 @@ Misuse is Shown {
 
 pub fn hex(address: Address) -> Text { "0x{u64.wrap(address).hex(1)}" }
 
-// What a block takes with it when it moves. Once it has been resized, `room` is the most real
-// memory that its contents may hold. `origin` is the number of the call that allocated it.
-// The two narrow fields keep a slot small, since slots count toward a run's limit on memory.
-pub data Block { contents: List<u8>, alignment: Alignment, room: u32 = 0, origin: Size = 0 }
-  where contents.size <= max_size
+// What a block takes with it when it moves. Its two narrow fields keep a slot small, since slots
+// count toward a run's limit on memory.
+pub type Block {
+  pub readonly contents: List<u8>,
+  pub readonly alignment: Alignment,
+  // The most real memory that the contents may hold, by the rule in memory.stet. They hold less in
+  // a copy of the heap, until the block next grows.
+  room: u32,
+  // The number of the call that allocated it.
+  pub readonly origin: Size,
+} where contents.size <= max_size and room <= max_size
+
+pub fn Block.new(take contents: List<u8>, alignment: Alignment, origin: Size) -> Block {
+  require contents.size <= max_size
+
+  room = u32(contents.size)
+  Block { contents, alignment, room, origin }
+}
+
+// Lengthens a block with zeros.
+fn Block.grow(edit self, size: Size) {
+  require size <= max_size
+
+  @room = u32(memory.room_after_growth(size, @room))
+  @contents.reserve_exact(Int(@room) - @contents.size)
+  @contents.grow_to(size, 0)
+}
+
+// Copies a block to memory of just its size.
+fn Block.give_back_room(edit self) {
+  @contents.shrink_to_fit()
+  @room = u32(@contents.size)
+}
 
 // A slot remembers a block that has left it, so that a stale address can be told from a wild one.
 type Slot { address: Address, block: Block, ending: Ending? = none }
@@ -74,7 +98,7 @@ pub fn Space.add(edit self, direction: Direction, offset: Offset, take block: Bl
   claim @slots.size == (old @slots).size + 1
   claim result > 0 and result % slot_size == offset
   claim (old self).is_beyond(result, direction)
-  claim not (old self).has_used(result) and @block_at(result) == old block
+  claim not (old self).has_used(result) and @block_at(result) == (old block).as_seen()
   claim @agrees_except_at(old self, result)
   claim @total() == (old self).total() + (old block).contents.size
 
@@ -92,7 +116,7 @@ pub fn out_of_addresses() -> never { panic("all 2^29 slots of the address space 
 // Puts a block at an address that another has left.
 pub fn Space.reuse(edit self, address: Address, take block: Block) {
   claim address > 0
-  claim (old self).is_vacant(address) and @block_at(address) == old block
+  claim (old self).is_vacant(address) and @block_at(address) == (old block).as_seen()
   claim @agrees_except_at(old self, address)
   claim @total() == (old self).total() + (old block).contents.size
 
@@ -106,7 +130,7 @@ pub fn Space.reuse(edit self, address: Address, take block: Block) {
 pub fn Space.remove(edit self, address: Address, ending: Ending) -> Block fails Misuse {
   claim fails == ((old self).block_at(address) is none)
   claim if succeeds {
-    (old self).block_at(address) == result
+    (old self).block_at(address) == result.as_seen()
       and @is_vacant(address)
       and @total() == (old self).total() - result.contents.size
   }
@@ -115,7 +139,7 @@ pub fn Space.remove(edit self, address: Address, ending: Ending) -> Block fails 
 
   edit slot = @slots[@find_start(address)]
   slot.ending = ending
-  replace(edit slot.block, Block { contents: [], alignment: 1 })
+  replace(edit slot.block, Block([], alignment: 1, origin: 0))
 }
 
 // Shortens a block, or lengthens it with zeros, and leaves it where it is. `in_use` is the total
@@ -135,46 +159,18 @@ pub fn Space.set_size(edit self, address: Address, size: Size, in_use: Size) fai
 
   index = @find_start(address)
   edit block = @slots[index].block
-  block.room = max(block.room, u32(block.contents.size))
   if size >= block.contents.size { return block.grow(size) }
 
-  // Giving real memory back copies the block, so that waits until a quarter of its room is unused.
-  // It isn't worth doing for a block that never took more than its slot's own 64 bytes. And the
-  // old room is held during the copy, so a block of the largest size may have to wait for space.
   block.contents.truncate(size)
-  room = Int(block.room)
-  if 4 * size < 3 * room and room > 64 and room + in_use <= max_memory { @give_back_room(index) }
+  if not memory.should_give_back(size, block.room, in_use) { return }
+  if memory.needs_others_room(size) { @give_back_others_room(index) }
+  @slots[index].block.give_back_room()
 }
 
-// A full block gets an eighth more room, since a list that doubled could fill a run's limit on
-// memory. It gets less near the largest size, so that its room and a copy stay under twice that.
-fn Block.grow(edit self, size: Size) {
-  require size <= max_size
-
-  room = Int(@room)
-  if size > room {
-    @room = u32(max(size, room + min(room / 8, (max_size - room) / 2)))
+fn Space.give_back_others_room(edit self, index: Size) {
+  for other, edit slot in @slots {
+    if other != index { slot.block.give_back_room() }
   }
-
-  @contents.reserve_exact(Int(@room) - @contents.size)
-  @contents.grow_to(size, 0)
-}
-
-// Copies the block in this slot to memory of just its size.
-fn Space.give_back_room(edit self, index: Size) {
-  size = @slots[index].block.contents.size
-
-  // The default limit on memory can't hold both a huge block's copy and the others' spare room.
-  // They have fewer bytes than it does, so copying them too is still in proportion.
-  if size > max_size / 2 {
-    for other, edit slot in @slots {
-      if other != index { slot.block.contents.shrink_to_fit() }
-    }
-  }
-
-  edit block = @slots[index].block
-  block.contents.shrink_to_fit()
-  block.room = u32(size)
 }
 
 // Returns the size of the block that starts at this address.
@@ -227,7 +223,7 @@ fn Space.find_range(self, address: Address, size: Int) -> Size fails Misuse {
 
   start = address - slot.address
   if start < 0 or size > slot.block.contents.size - start { fail :out_of_bounds(address, size) }
-  prove @block_at(slot.address) == slot.block
+  prove @block_at(slot.address) == slot.block.as_seen()
   index
 }
 
@@ -245,10 +241,13 @@ fn index_of(address: Address) -> Int { (address / slot_size - middle_slot).abs()
 
 // The definitions below are only for claims.
 
+// A block as a caller sees it. That leaves out its room, which another block's resize may take.
+spec fn Block.as_seen(self) -> Block { Block { ..self, room: 0 } }
+
 // The live block that starts at this address.
 pub spec fn Space.block_at(self, address: Address) -> Block? {
   slot = try @slots.get(index_of(address))
-  if slot.address == address and slot.ending is none { slot.block } else { none }
+  if slot.address == address and slot.ending is none { slot.block.as_seen() } else { none }
 }
 
 // Whether a block has ever started at this address.

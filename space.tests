@@ -1,6 +1,6 @@
 import sim
 
-fn holding(contents: [u8]) -> Block { Block { contents, alignment: 1 } }
+fn holding(contents: [u8]) -> Block { Block(contents, alignment: 1, origin: 0) }
 
 test "a new block goes above or below all the earlier ones" (places: List<(Direction, Offset)>) {
   var space = Space.new(), earlier = List<Address>()
@@ -64,6 +64,19 @@ test "resizing takes work in proportion to the bytes that it adds and drops" (
   })
 
   expect allocated <= 16 * changed
+}
+
+test "a block knows its room from the start, and when another block takes what's spare" {
+  var space = Space.new()
+  block = space.add(:up, 0, holding([1; 800]))
+  expect space.slots[0].block.room == 800
+
+  space.set_size(block, 801, in_use: 801)
+  expect space.slots[0].block.room == 900
+
+  _ = space.add(:up, 0, holding([]))
+  space.give_back_others_room(1)
+  expect space.slots[0].block.room == 801
 }
 
 fn message(misuse: Misuse) -> Text { "{misuse}" }
