@@ -178,8 +178,8 @@ pub fn Allocator.allocate(edit self, size: Int, alignment: Int = 8) -> Address
   valid_alignment = @check_allocation(size, alignment)
   @request(:allocate(size, alignment), size)
   address = @place(@new_block(size, valid_alignment))
-  @dirty(address, size)
-  @take_leftovers(address, from: 0)
+  left = @take_leftovers(address)
+  @fill(address, from: 0, to: size, left)
   address
 }
 
@@ -208,7 +208,9 @@ pub fn Allocator.allocate_zeroed(edit self, size: Int, alignment: Int = 8) -> Ad
   valid_alignment = @check_allocation(size, alignment)
   @request(:allocate_zeroed(size, alignment), size)
   address = @place(@new_block(size, valid_alignment))
-  @take_leftovers(address, from: size)
+
+  // The zeros overwrite whatever was left at this address, so it's gone for any later block too.
+  _ = @take_leftovers(address)
   address
 }
 
@@ -268,16 +270,13 @@ pub fn Allocator.resize(edit self, address: Address, size: Int) -> Address
   @check_room(size, replacing: old_size)
 
   @request(:resize(old_size, size), size)
-  moves = @chooses(if size > old_size { :move_on_growth } else { :move_on_shrink })
+  if @chooses(if size > old_size { :move_on_growth } else { :move_on_shrink }) {
+    return @move(address, old_size, size)
+  }
 
-  // What a block leaves behind is what it held before its size changed.
-  if moves { @leave_leftovers(address) }
-  @resize_in_place(address, old_size, size)
-  if not moves { return address }
-
-  new_address = @move(address)
-  @take_leftovers(new_address, from: old_size)
-  new_address
+  @set_size(address, old_size, size)
+  @fill(address, from: old_size, to: size, left: [])
+  address
 }
 
 // Ends a block. Its addresses mustn't be used again.
@@ -378,6 +377,11 @@ fn Allocator.leave_leftovers(edit self, address: Address) fails Misuse {
   }
 }
 
+// Removes and returns what was left at an address that a block has just taken.
+fn Allocator.take_leftovers(edit self, address: Address) -> List<u8> {
+  if edit @leftovers is some(leftovers) { leftovers.swap_remove(address) else [] } else { [] }
+}
+
 // The methods below are about the latest call in `calls`.
 
 fn Allocator.choice(self, quirk: Quirk) -> Choice { Choice { call: @calls.size, quirk } }
@@ -388,7 +392,22 @@ fn Allocator.new_block(self, size: Size, alignment: Alignment) -> Block {
   Block(List.filled(size, u8(0)), alignment, origin: @calls.size)
 }
 
-fn Allocator.resize_in_place(edit self, address: Address, old_size: Size, size: Size) fails Misuse {
+// Resizes a block, and gives it a new address.
+fn Allocator.move(edit self, address: Address, old_size: Size, size: Size) -> Address fails Misuse {
+  proved require @has_room(size, old_size)
+  proved require @block_at(address) is some(block) and block.contents.size == old_size
+
+  // What a block leaves behind is what it held before its size changed.
+  @leave_leftovers(address)
+  @set_size(address, old_size, size)
+  new_address = @change_address(address)
+  left = @take_leftovers(new_address)
+  @fill(new_address, from: old_size, to: size, left)
+  new_address
+}
+
+// Shortens a block, or lengthens it with zeros.
+fn Allocator.set_size(edit self, address: Address, old_size: Size, size: Size) fails Misuse {
   proved require @has_room(size, old_size)
   proved require @block_at(address) is some(block) and block.contents.size == old_size
   claim succeeds and @space.agrees_except_at(old @space, address)
@@ -396,15 +415,14 @@ fn Allocator.resize_in_place(edit self, address: Address, old_size: Size, size: 
     and @block_at(address) is some(after)
     and after.contents.size == size
     and keeps(before, after)
-  claim @is_filled_as_chosen(address, from: old_size, left: [])
+    and every at in old_size..size { after.contents[at] == 0 }
   claim @bytes_in_use == old @bytes_in_use - old_size + size
 
   @bytes_in_use += size - old_size
   @space.set_size(address, size, in_use: @bytes_in_use)
-  if size > old_size { @dirty(address + old_size, size - old_size) }
 }
 
-fn Allocator.move(edit self, address: Address) -> Address fails Misuse {
+fn Allocator.change_address(edit self, address: Address) -> Address fails Misuse {
   proved require @block_at(address) is not none
   claim succeeds and result > 0 and @block_at(result) == (old self).block_at(address)
   claim succeeds and @block_at(result) is some(block) and result % block.alignment == 0
@@ -467,22 +485,16 @@ fn Allocator.offset(self, alignment: Alignment) -> Offset {
   @calls.size % (offset_limit / unit) * unit
 }
 
-// Fills a block's new bytes with junk, unless that choice is normal.
-fn Allocator.dirty(edit self, address: Address, size: Size) fails Misuse {
-  if not @chooses(:dirty_contents) { return }
+// Fills a block's new bytes, which start as zeros, with these leftovers and then junk, unless that
+// choice is normal. Leftovers keep their offsets, so those before `from` are lost.
+fn Allocator.fill(edit self, address: Address, from: Size, to: Size, left: [u8]) fails Misuse {
+  if from >= to or not @chooses(:dirty_contents) { return }
   var rng = @plan.details(@choice(:dirty_contents))
-  fill_with_junk(edit @space.bytes(address, size), edit rng, set_bit: @plan.seed.floor_mod(8))
-}
+  edit added = @space.bytes(address + from, to - from)
+  fill_with_junk(edit added, edit rng, set_bit: @plan.seed.floor_mod(8))
 
-// Uses up the leftovers at a block's new address. They only ever replace junk, so the bytes before
-// `from`, which the contract promises, stay as they are, and so do new bytes that are to be zero.
-fn Allocator.take_leftovers(edit self, address: Address, from: Size) fails Misuse {
-  if edit @leftovers is some(leftovers) and leftovers.swap_remove(address) is some(left) {
-    end = min(left.size, @space.size_of(address))
-    if from < end and @chooses(:dirty_contents) {
-      @space.bytes(address + from, end - from).copy_from(left[from..end])
-    }
-  }
+  end = min(left.size, to)
+  if from < end { added[..end - from].copy_from(left[from..end]) }
 }
 
 // No byte is left zero, so that code which expects a zero never gets one by luck. The bit that
@@ -664,6 +676,6 @@ pub proof fn reads_own_bytes(heap: Allocator, start: Address, at: Size, size: Si
 }
 
 // No other range can be read or changed.
-pub proof fn refuses_other_ranges(heap: Allocator, address: Address, size: Int) {
+pub proof fn other_ranges_are_breaches(heap: Allocator, address: Address, size: Int) {
   claim if heap.bytes(address, size) returns _ { heap.space.holds(address, size) }
 }

@@ -21,7 +21,7 @@ test "a number reads back as it was stored" (value: Int) {
   expect heap.store(block + 2, value) fails :out_of_bounds(_, 8)
 }
 
-test "a load or a store that's partly outside its block is refused, and changes nothing" {
+test "a load or a store that's partly outside its block is a breach, and changes nothing" {
   var heap = Allocator.normal()
   block = heap.allocate(9)
   address = block + each(-8, -1, 2, 9)
@@ -56,7 +56,7 @@ test "the capacity is 1 GiB unless it's set, and can be up to 2 GiB" {
   expect Capacity.of(1 << 31) is not none and Capacity.of((1 << 31) + 1) is none
 }
 
-test "a bad size or alignment is refused" {
+test "a bad size or alignment is a breach" {
   var heap = Allocator.normal()
   expect heap.allocate(-1) fails Misuse.bad_size(-1)
   expect heap.resize(heap.allocate(1), Int.min_value()) fails Misuse.bad_size(_)
@@ -64,7 +64,7 @@ test "a bad size or alignment is refused" {
   expect heap.allocate(1, 1 << 29) % (1 << 29) == 0
 }
 
-test "a freed block can't be used, and the refusal names the call that freed it" {
+test "a freed block can't be used, and the Misuse names the call that freed it" {
   var heap = Allocator.normal()
   block = heap.allocate(8)
   heap.free(block)

@@ -25,7 +25,7 @@ test "bytes are read and written in place, and only inside their block" {
   expect space.bytes(block, -1) fails :bad_size(-1)
 }
 
-test "a wild address is refused, even in the mirror image of a block's slot" {
+test "a wild address is a breach, even in the mirror image of a block's slot" {
   var space = Space.new()
   block = space.add(:up, 0, holding([1]))
   if each(false, true) { _ = space.remove(block, :freed(2)) }
