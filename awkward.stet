@@ -105,14 +105,9 @@ pub fn check<E: Shown>(
   }
 
   // A verdict has more than three choices only if the seed's run had a failure of its own.
-  claim if succeeds {
-    match result {
-      :exposed(Finding { seed, culprits, .. })
-        | :over_limit(Overrun { seed, culprits, .. }) => culprits.size <= 3
-          or any refused_call: Size? {
-            failed_within_limits(Allocator.seeded(seed, refused_call, options.capacity))
-          }
-      else => true
+  claim if succeeds and result.finding() is some(finding) {
+    finding.culprits.size <= 3 or any refused_call: Size? {
+      failed_within_limits(Allocator.seeded(finding.seed, refused_call, options.capacity))
     }
   }
 
@@ -294,8 +289,7 @@ fn narrow_down<E: Shown>(
       choices = ranks.map(rank => suspects.at(rank))
       confirm(subject, seed, choices, options, judges_leaks) else :unrepeatable(failure.text)
     }
-    :too_many =>
-      :over_limit(Overrun { seed, capacity, culprits: [], failure: failure.text, refused_call })
+    :too_many => :over_limit(Overrun.stopped_early(suspects, capacity, failure.text))
     :unrepeatable => :unrepeatable(failure.text)
   }
 }
@@ -442,11 +436,8 @@ fn confirm<E: Shown>(
     culprits.push(Culprit { choice, call: call_with(choice, calls) })
   }
 
-  if failure.is_over_limit {
-    :over_limit(Overrun { seed, capacity: options.capacity, culprits, failure: failure.text })
-  } else {
-    :exposed(Finding { seed, capacity: options.capacity, culprits, failure: failure.text })
-  }
+  finding = Finding { seed, capacity: options.capacity, culprits, failure: failure.text }
+  if failure.is_over_limit { :over_limit(Overrun.confirmed(finding)) } else { :exposed(finding) }
 }
 
 // Returns the call at which a choice was made, or none if that can only have been on a copy of the
@@ -494,28 +485,16 @@ spec fn failed_within_limits(heap: Allocator) -> Bool {
   }
 }
 
-spec fn choice_count(given: Verdict) -> Int {
-  match given {
-    :exposed(finding) => finding.culprits.size
-    :over_limit(overrun) => overrun.culprits.size
-    else => 0
-  }
-}
+spec fn choice_count(given: Verdict) -> Int { given.finding()?.culprits.size else 0 }
 
 // Whether a verdict names choices of this seed, and the test kept failing on its replay, and kept
 // passing without each of them.
 spec fn is_confirmed(given: Verdict, seed: Int, capacity: Capacity) -> Bool {
-  match given {
-    :exposed(finding) => finding.seed == seed
-      and finding.capacity == capacity
-      and kept_failing_on(finding.replay(), finding.failure, is_over_limit: false)
-      and needs_each(seed, finding.choices(), capacity)
-    :over_limit(overrun) => overrun.seed == seed
-      and overrun.capacity == capacity
-      and kept_failing_on(overrun.replay(), overrun.failure, is_over_limit: true)
-      and needs_each(seed, overrun.choices(), capacity)
-    else => false
-  }
+  given.finding() is some(finding)
+    and finding.seed == seed
+    and finding.capacity == capacity
+    and kept_failing_on(finding.replay(), finding.failure, is_over_limit: given is :over_limit(_))
+    and needs_each(seed, finding.choices(), capacity)
 }
 
 // Whether a verdict names no choices, and has the failure with which this seed's own heap went over

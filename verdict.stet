@@ -1,6 +1,6 @@
 // What a check found, as data and in words.
 import ./allocator { Allocator, Call, Capacity }
-import ./plan { Choice }
+import ./plan { Choice, Suspects }
 
 // Each Text is the test's own failure.
 pub type Verdict =
@@ -17,11 +17,12 @@ pub type Verdict =
 // Choices that together make a test fail, though it passes if any one of them is normal.
 pub data Finding { seed: Int, capacity: Capacity, culprits: List<Culprit>, failure: Text }
 
-// Choices that together send a test over a limit on time or memory, though it passes if any one of
-// them is normal. Unlike a Finding, this doesn't show that the code assumes anything.
-//
-// There are no culprits if the search stopped early. The failure is then from the seed's own heap,
-// with `refused_call` refused if there is one, and it may also be a lack of capacity.
+// A test went over a limit. Unlike a Finding, this doesn't show that the code assumes anything. It
+// comes in two kinds:
+// - With culprits, those choices together send the test over a limit on time or memory, though it
+//   passes if any one of them is normal.
+// - With none, the search stopped early. The failure is from the seed's own heap, with
+//   `refused_call` refused if there is one, and it may also be a lack of capacity.
 pub data Overrun {
   seed: Int,
   capacity: Capacity,
@@ -34,7 +35,9 @@ pub data Overrun {
 // heap got such a call, since a copy lists its calls for itself.
 pub data Culprit { choice: Choice, call: Call? }
 
-pub fn Finding.choices(self) -> List<Choice> { @culprits.map(culprit => culprit.choice) }
+fn choices_of(culprits: [Culprit]) -> List<Choice> { culprits.map(culprit => culprit.choice) }
+
+pub fn Finding.choices(self) -> List<Choice> { choices_of(@culprits) }
 
 // Returns a new allocator on which the test fails again in the same way.
 pub fn Finding.replay(self) -> Allocator {
@@ -43,7 +46,23 @@ pub fn Finding.replay(self) -> Allocator {
   Allocator.with_choices(@seed, @choices(), @capacity)
 }
 
-pub fn Overrun.choices(self) -> List<Choice> { @culprits.map(culprit => culprit.choice) }
+// The overrun of choices that were confirmed just as a finding's are.
+internal fn Overrun.confirmed(take finding: Finding) -> Overrun {
+  Finding { seed, capacity, culprits, failure } = take finding
+  Overrun { seed, capacity, culprits, failure }
+}
+
+// The overrun of a search that stopped early.
+internal fn Overrun.stopped_early(suspects: Suspects, capacity: Capacity, failure: Str) -> Overrun {
+  Suspects { seed, refused_call } = suspects
+  Overrun { seed, capacity, culprits: [], failure, refused_call }
+}
+
+pub fn Overrun.choices(self) -> List<Choice> {
+  claim result == @as_finding().choices()
+
+  choices_of(@culprits)
+}
 
 // Returns a new allocator on which the test went over its limit. It has no limits of its own, so
 // code that ran away will need some to stop it.
@@ -52,6 +71,7 @@ pub fn Overrun.replay(self) -> Allocator {
     identical(result, Allocator.seeded(@seed, @refused_call, @capacity))
   } else {
     result.is_new_with(@seed, @culprits.map(culprit => culprit.choice), @capacity)
+      and identical(result, @as_finding().replay())
   }
 
   if @culprits.is_empty() { return Allocator.seeded(@seed, @refused_call, @capacity) }
@@ -95,4 +115,19 @@ Overrun is Shown {
 fn Culprit.description(self) -> Text {
   call = @call.map(call => "{call}") else "on a copy of the heap"
   "call {@choice.call}, {call}, {@choice.quirk.behavior}"
+}
+
+// The definitions below are only for claims.
+
+// What a finding or an overrun says of its seed, capacity, culprits and failure.
+internal spec fn Verdict.finding(self) -> Finding? {
+  match self {
+    :exposed(finding) => finding
+    :over_limit(overrun) => overrun.as_finding()
+    :passed | :fails_anyway(_) | :unrepeatable(_) => none
+  }
+}
+
+spec fn Overrun.as_finding(self) -> Finding {
+  Finding { seed: @seed, capacity: @capacity, culprits: @culprits, failure: @failure }
 }
