@@ -349,6 +349,11 @@ internal fn Allocator.refusals(self) -> List<OutOfMemory> {
   })
 }
 
+internal fn Allocator.has_refused_a_block(self) -> Bool {
+  @plan.refused_calls()
+    .any(number => @calls.get(number - 1) is some(:allocate(_, _) | :allocate_zeroed(_, _)))
+}
+
 // Returns the number of the call that allocated the oldest live block.
 internal fn Allocator.oldest_block(self) -> Size? { @space.earliest_origin() }
 

@@ -7,6 +7,7 @@ import tasks
 import ./allocator { default_capacity }
 import ./memory
 import ./plan { Suspects }
+import ./runner { Failure, Leaks, Run, run }
 import ./search
 import ./space
 import ./verdict
@@ -24,6 +25,7 @@ pub type Verdict = verdict.Verdict
 pub type Finding = verdict.Finding
 pub type Overrun = verdict.Overrun
 pub type Culprit = verdict.Culprit
+pub type Canceled = runner.Canceled
 
 // With this many repeats, a test whose runs fail at random, and independently, gets a finding once
 // in 1,024 checks at most.
@@ -31,7 +33,7 @@ const confirmations = 5
 
 // A limit or a capacity that takes more choices than this to reach was probably filled bit by bit.
 // Listing them all could take thousands of runs, and wouldn't point at any one call.
-const max_choices_over_limit = 3
+const max_choices_to_exhaust = 3
 
 pub data Options {
   // The test is run with each of these, until it fails.
@@ -49,9 +51,6 @@ fn Options.limits_on_run(self) -> tasks.Limits {
   if @limits.memory != tasks.Limits {}.memory { return @limits }
   tasks.Limits { ..@limits, memory: memory.default_limit(@capacity) }
 }
-
-// A check was canceled, or the program began to shut down, before it had a verdict.
-pub data Canceled {}
 
 // The failure of `ensure`.
 pub data Unmet { message: Text }
@@ -107,7 +106,7 @@ pub fn check<E: Shown>(
   // A verdict has more than three choices only if the seed's run had a failure of its own.
   claim if succeeds and result.finding() is some(finding) {
     finding.culprits.size <= 3 or any refused_call: Size? {
-      failed_within_limits(Allocator.seeded(finding.seed, refused_call, options.capacity))
+      had_own_failure(Allocator.seeded(finding.seed, refused_call, options.capacity))
     }
   }
 
@@ -124,7 +123,7 @@ pub fn check<E: Shown>(
 
   // Each request that the check covers was refused in a run that passed.
   claim if succeeds and result is :passed {
-    any run(_, given, _, _) returned :passed(calls) {
+    any run(_, given, _, _) returned :passed(calls, _) {
       identical(given, Allocator.normal(options.capacity)) and every index in 0..calls.size {
         if is_covered(calls, index, options.refusals) {
           passed_with_just(Choice { call: index + 1, quirk: :refusal }, options.capacity)
@@ -135,7 +134,7 @@ pub fn check<E: Shown>(
 
   claim if succeeds and result is :passed {
     every seed in options.seeds {
-      any run(_, given, _, _) returned :passed(calls) {
+      any run(_, given, _, _) returned :passed(calls, _) {
         identical(given, Allocator(seed, options.capacity)) and every index in 0..calls.size {
           if is_covered(calls, index, options.refusals) {
             passed_on(Allocator.seeded(seed, index + 1, options.capacity))
@@ -167,8 +166,12 @@ pub fn check<E: Shown>(
   claim if succeeds { (result is :passed) == run never returned :failed(_) }
 
   (capacity, limits) = (options.capacity, options.limits_on_run())
-  normal = match run(subject, Allocator.normal(capacity), limits, judges_leaks: false) {
-    :passed(calls) => Survey.of(calls, options.refusals)
+  surveyed: Leaks = if options.refusals > 0 { :noted } else { :ignored }
+  normal = match run(subject, Allocator.normal(capacity), limits, surveyed) {
+    :passed(calls, cleans_up) => Survey {
+      requests: first_requests(calls, options.refusals),
+      cleans_up,
+    }
     :failed(failure) => return :fails_anyway(failure.text)
   }
 
@@ -179,15 +182,16 @@ pub fn check<E: Shown>(
       was_surveyed(Allocator(options.seeds[done], capacity), seeded[done], options.refusals)
     }
 
-    match run(subject, Allocator(seed, capacity), limits, judges_leaks: false) {
-      :passed(calls) => seeded.push(Survey.of(calls, options.refusals))
-      :failed(failure) =>
-        return narrow_down(subject, seed, none, failure, options, judges_leaks: false)
+    match run(subject, Allocator(seed, capacity), limits, surveyed) {
+      :passed(calls, cleans_up) =>
+        seeded.push(Survey { requests: first_requests(calls, options.refusals), cleans_up })
+      :failed(failure) => return narrow_down(subject, seed, none, failure, options, leaks: :ignored)
     }
   }
 
   // Some tests never clean up, and a refusal isn't to blame for that.
-  judges_leaks = normal.cleans_up and seeded.all(survey => survey.cleans_up)
+  always_cleans_up = normal.cleans_up and seeded.all(survey => survey.cleans_up)
+  leaks: Leaks = if always_cleans_up { :judged } else { :ignored }
   for at, call in normal.requests {
     invariant every done in normal.requests[..at] {
       passed_with_just(Choice { call: done, quirk: :refusal }, capacity)
@@ -195,10 +199,10 @@ pub fn check<E: Shown>(
 
     choices = [Choice.refusal(call)]
     heap = Allocator.with_choices(0, choices, capacity)
-    :failed(failure) = run(subject, heap, limits, judges_leaks) else continue
+    :failed(failure) = run(subject, heap, limits, leaks) else continue
 
     // There's only one choice, so there's nothing to narrow down.
-    confirmed = confirm(subject, options.seeds[0], choices, options, judges_leaks)
+    confirmed = confirm(subject, options.seeds[0], choices, options, leaks)
     return confirmed else :unrepeatable(failure.text)
   }
 
@@ -215,8 +219,8 @@ pub fn check<E: Shown>(
       }
 
       heap = Allocator.seeded(seed, call, capacity)
-      :failed(failure) = run(subject, heap, limits, judges_leaks) else continue
-      return narrow_down(subject, seed, call, failure, options, judges_leaks)
+      :failed(failure) = run(subject, heap, limits, leaks) else continue
+      return narrow_down(subject, seed, call, failure, options, leaks)
     }
   }
 
@@ -225,17 +229,7 @@ pub fn check<E: Shown>(
 
 // What a run with nothing refused shows: the numbers of the requests to refuse on its heap, and
 // whether the test frees all of its blocks there.
-data Survey { requests: List<Size> = [], cleans_up: Bool = false }
-
-fn Survey.of(calls: [Call], refusals: Int) -> Survey {
-  require refusals >= 0
-  claim lists_covered(result.requests, calls, refusals)
-
-  if refusals == 0 { return Survey {} }
-  allocated = calls.count(call => call is :allocate(_, _) | :allocate_zeroed(_, _))
-  freed = calls.count(call => call is :free(_))
-  Survey { requests: first_requests(calls, refusals), cleans_up: freed == allocated }
-}
+data Survey { requests: List<Size>, cleans_up: Bool }
 
 // Returns the numbers of the first `count` requests among these calls.
 fn first_requests(calls: [Call], count: Int) -> List<Size> {
@@ -262,7 +256,7 @@ fn narrow_down<E: Shown>(
   refused_call: Size?,
   failure: Failure,
   options: Options,
-  judges_leaks: Bool,
+  leaks: Leaks,
 ) -> Verdict {
   claim if succeeds { result is not :passed }
   claim before run(_, heap, limits, _) {
@@ -272,99 +266,22 @@ fn narrow_down<E: Shown>(
   }
 
   (capacity, limits) = (options.capacity, options.limits_on_run())
-  max_choices: Size? = if failure.is_over_limit or failure.lacks_capacity {
-    max_choices_over_limit
-  } else {
-    none
-  }
+  max_choices: Size? = if failure.cause != :own { max_choices_to_exhaust } else { none }
 
   suspects = Suspects { seed, refused_call }
   outcome = search.isolate(max_choices, (end, kept) => {
     heap = Allocator.following(suspects.plan(end, kept), capacity)
-    run(subject, heap, limits, judges_leaks) is :failed(_)
+    run(subject, heap, limits, leaks) is :failed(_)
   })
 
   match outcome {
     :found(ranks) => {
       choices = ranks.map(rank => suspects.at(rank))
-      confirm(subject, seed, choices, options, judges_leaks) else :unrepeatable(failure.text)
+      confirm(subject, seed, choices, options, leaks) else :unrepeatable(failure.text)
     }
     :too_many => :over_limit(Overrun.stopped_early(suspects, capacity, failure.text))
     :unrepeatable => :unrepeatable(failure.text)
   }
-}
-
-type Run = passed(List<Call>) | failed(Failure)
-
-// The text can't show whether a limit was the cause, since a test may fail with any words. But a
-// lack of capacity is known by its words, since the test may pass on just those.
-data Failure { text: Text, is_over_limit: Bool = false, lacks_capacity: Bool = false }
-
-// Runs the test on a copy of a heap. A leak can only fail it if a request was refused.
-fn run<E: Shown>(
-  subject: concurrent fn(edit Allocator) fails E | OutOfMemory | tasks.StopReport,
-  heap: Allocator,
-  limits: tasks.Limits,
-  judges_leaks: Bool,
-) -> Run {
-  may_refuse = heap.may_refuse()
-  outcome = tasks.isolated(limits, () => {
-    var own_heap = copy heap
-    {
-      // If the test has an isolated call of its own, the run's limit on memory may stop just that.
-      subject(edit own_heap) catch tasks.StopReport(stop) { return Run.failed(failure_of(stop)) }
-    } catch failure {
-      // The failure's type may have been hidden or changed, and then only its words show a refusal.
-      text = "{failure}"
-      is_passed_on = may_refuse
-        and (failure is OutOfMemory { capacity: none, .. } or has_refusals_words(text, own_heap))
-      if not is_passed_on {
-        lacks_capacity = has_out_of_memory_words(text, heap.capacity)
-        return Run.failed(Failure { text, lacks_capacity })
-      }
-    }
-
-    if judges_leaks
-        and not own_heap.refusals().is_empty()
-        and own_heap.oldest_block() is some(call) {
-      return Run.failed(Failure { text: "the block from call {call} is never freed" })
-    }
-
-    Run.passed(own_heap.calls)
-  }) catch tasks.StopReport(stop) {
-    // A test that gives up by itself also stops as `:canceled`. A real cancel is caught below.
-    if stop.reason == :shutdown { fail Canceled {} }
-    Run.failed(failure_of(stop))
-  }
-
-  // A test whose waits were cut short may have failed for that reason alone.
-  if tasks.is_canceled() { fail Canceled {} }
-  outcome
-}
-
-// Whether a failure has the words of a refusal on this heap. If the heap has refused nothing, a
-// copy of it may have, and that could have been for any size.
-fn has_refusals_words(text: Str, heap: Allocator) -> Bool {
-  refusals = heap.refusals()
-  if not refusals.is_empty() { return refusals.any(refusal => "{refusal}" == text) }
-  has_out_of_memory_words(text, capacity: none)
-}
-
-// Whether a failure has the words of an `OutOfMemory` with this capacity, and of any size.
-fn has_out_of_memory_words(text: Str, capacity: Capacity?) -> Bool {
-  text.words().any(word => {
-    size = word.replace(",", "").to_int() else return false
-    size >= 0 and "{OutOfMemory { size, capacity }}" == text
-  })
-}
-
-fn failure_of(stop: tasks.StopReport) -> Failure {
-  is_over_limit = match stop.reason {
-    :memory | :cpu => true
-    :panic | :canceled | :shutdown => false
-  }
-
-  Failure { text: "{stop}", is_over_limit }
 }
 
 // Returns none if a run passes where another failed. The repeats are back to back, so that a test
@@ -373,20 +290,18 @@ fn run_repeatedly<E: Shown>(
   subject: concurrent fn(edit Allocator) fails E | OutOfMemory | tasks.StopReport,
   heap: Allocator,
   limits: tasks.Limits,
-  judges_leaks: Bool,
+  leaks: Leaks,
 ) -> Run? {
   claim before run(_, given, _, _) { identical(given, heap) }
   claim if succeeds {
-    (result is none) == (run returned :passed(_) and run returned :failed(_))
+    (result is none) == (run returned :passed(_, _) and run returned :failed(_))
   }
 
   claim if succeeds and result is some(outcome) { run.calls.size == 5 and run returned outcome }
 
-  first = run(subject, heap, limits, judges_leaks)
+  first = run(subject, heap, limits, leaks)
   for _ in 1..confirmations {
-    if (run(subject, heap, limits, judges_leaks) is :failed(_)) != (first is :failed(_)) {
-      return none
-    }
+    if (run(subject, heap, limits, leaks) is :failed(_)) != (first is :failed(_)) { return none }
   }
 
   first
@@ -398,7 +313,7 @@ fn confirm<E: Shown>(
   seed: Int,
   choices: [Choice],
   options: Options,
-  judges_leaks: Bool,
+  leaks: Leaks,
 ) -> Verdict? {
   claim if succeeds and result is some(given) {
     is_confirmed(given, seed, options.capacity) and choice_count(given) == choices.size
@@ -412,15 +327,15 @@ fn confirm<E: Shown>(
 
   // A run passes between the failure that led here and those that confirm it. So one spell of
   // failures can't account for both.
-  claim before run_repeatedly(_, _, _, _) { run returned :passed(_) }
+  claim before run_repeatedly(_, _, _, _) { run returned :passed(_, _) }
 
   if choices.is_empty() { return none }
   limits = options.limits_on_run()
   normal = Allocator.normal(options.capacity)
-  if run(subject, normal, limits, judges_leaks) is :failed(_) { return none }
+  if run(subject, normal, limits, leaks) is :failed(_) { return none }
 
   with_all = Allocator.with_choices(seed, choices, options.capacity)
-  :failed(failure) = try run_repeatedly(subject, with_all, limits, judges_leaks) else return none
+  :failed(failure) = try run_repeatedly(subject, with_all, limits, leaks) else return none
 
   var culprits = List<Culprit>()
   for index, choice in choices {
@@ -430,14 +345,14 @@ fn confirm<E: Shown>(
     }
 
     with_others = Allocator.with_choices(seed, search.without(choices, index), options.capacity)
-    :passed(calls) = try run_repeatedly(subject, with_others, limits, judges_leaks) else return none
+    :passed(calls, _) = try run_repeatedly(subject, with_others, limits, leaks) else return none
 
     // This run was the same as the failing one up to the choice, so it made the same call there.
     culprits.push(Culprit { choice, call: call_with(choice, calls) })
   }
 
   finding = Finding { seed, capacity: options.capacity, culprits, failure: failure.text }
-  if failure.is_over_limit { :over_limit(Overrun.confirmed(finding)) } else { :exposed(finding) }
+  if failure.cause == :limit { :over_limit(Overrun.confirmed(finding)) } else { :exposed(finding) }
 }
 
 // Returns the call at which a choice was made, or none if that can only have been on a copy of the
@@ -450,7 +365,7 @@ fn call_with(choice: Choice, calls: [Call]) -> Call? {
 // The definitions below are only for claims.
 
 spec fn passed_on(heap: Allocator) -> Bool {
-  any run(_, given, _, _) returned :passed(_) { identical(given, heap) }
+  any run(_, given, _, _) returned :passed(_, _) { identical(given, heap) }
 }
 
 // Whether the call at this index is one of the first `count` requests.
@@ -459,7 +374,7 @@ spec fn is_covered(calls: [Call], index: Int, count: Int) -> Bool {
 }
 
 spec fn was_surveyed(heap: Allocator, survey: Survey, count: Int) -> Bool {
-  any run(_, given, _, _) returned :passed(calls) {
+  any run(_, given, _, _) returned :passed(calls, _) {
     identical(given, heap) and lists_covered(survey.requests, calls, count)
   }
 }
@@ -470,7 +385,7 @@ spec fn lists_covered(numbers: [Size], calls: [Call], count: Int) -> Bool {
 }
 
 spec fn passed_with_just(choice: Choice, capacity: Capacity) -> Bool {
-  any run(_, given, _, _) returned :passed(_) { given.is_new_with(0, [choice], capacity) }
+  any run(_, given, _, _) returned :passed(_, _) { given.is_new_with(0, [choice], capacity) }
 }
 
 spec fn failed_on(heap: Allocator, text: Text) -> Bool {
@@ -479,9 +394,9 @@ spec fn failed_on(heap: Allocator, text: Text) -> Bool {
   }
 }
 
-spec fn failed_within_limits(heap: Allocator) -> Bool {
+spec fn had_own_failure(heap: Allocator) -> Bool {
   any run(_, given, _, _) returned :failed(failure) {
-    identical(given, heap) and not failure.is_over_limit and not failure.lacks_capacity
+    identical(given, heap) and failure.cause == :own
   }
 }
 
@@ -507,13 +422,13 @@ spec fn is_seeds_overrun(given: Verdict, seed: Int, capacity: Capacity) -> Bool 
     and any run(_, heap, _, _) returned :failed(failure) {
       identical(heap, Allocator.seeded(seed, overrun.refused_call, capacity))
         and failure.text == overrun.failure
-        and (failure.is_over_limit or failure.lacks_capacity)
+        and failure.cause != :own
     }
 }
 
 spec fn kept_failing_on(heap: Allocator, text: Text, is_over_limit: Bool) -> Bool {
   any run_repeatedly(_, given, _, _) returned some(:failed(failure)) {
-    identical(given, heap) and failure.text == text and failure.is_over_limit == is_over_limit
+    identical(given, heap) and failure.text == text and (failure.cause == :limit) == is_over_limit
   }
 }
 
@@ -523,7 +438,7 @@ spec fn needs_each(seed: Int, choices: [Choice], capacity: Capacity) -> Bool {
 }
 
 spec fn kept_passing_with(seed: Int, choices: [Choice], capacity: Capacity) -> Bool {
-  any run_repeatedly(_, given, _, _) returned some(:passed(_)) {
+  any run_repeatedly(_, given, _, _) returned some(:passed(_, _)) {
     given.is_new_with(seed, choices, capacity)
   }
 }
