@@ -5,9 +5,10 @@ pub module
 
 import tasks
 import ./allocator { default_capacity }
+import ./blame { confirm, is_confirmed, narrow_down }
 import ./memory
 import ./plan { Suspects }
-import ./runner { Failure, Leaks, Run, run }
+import ./runner { Setup, run }
 import ./search
 import ./space
 import ./verdict
@@ -26,14 +27,6 @@ pub type Finding = verdict.Finding
 pub type Overrun = verdict.Overrun
 pub type Culprit = verdict.Culprit
 pub type Canceled = runner.Canceled
-
-// With this many repeats, a test whose runs fail at random, and independently, gets a finding once
-// in 1,024 checks at most.
-const confirmations = 5
-
-// A limit or a capacity that takes more choices than this to reach was probably filled bit by bit.
-// Listing them all could take thousands of runs, and wouldn't point at any one call.
-const max_choices_to_exhaust = 3
 
 pub data Options {
   // The test is run with each of these, until it fails.
@@ -76,27 +69,23 @@ pub fn check<E: Shown>(
   subject: concurrent fn(edit Allocator) fails E | OutOfMemory | tasks.StopReport,
   options: Options = Options {},
 ) -> Verdict fails Canceled uses tasks {
-  claim before run(_, heap, limits, _) {
+  claim before run(_, used, heap) {
     heap.capacity == options.capacity
-      and limits == tasks.Limits { ..options.limits, memory: limits.memory }
+      and used.limits == tasks.Limits { ..options.limits, memory: used.limits.memory }
   }
 
   // Every run has a limit on memory, which is the caller's own if there is one.
-  claim before run(_, _, limits, _) {
+  claim before run(_, used, _) {
     is_set = options.limits.memory != Size.max_items()
-    limits.memory == if is_set { options.limits.memory } else { options.capacity + (2 << 30) }
+    used.limits.memory == if is_set { options.limits.memory } else { options.capacity + (2 << 30) }
   }
 
+  // Going over a limit may be the allocator's doing, so `is_confirmed` keeps it out of a finding.
   claim if succeeds and result is :exposed(_) | :over_limit(_) {
     any seed in options.seeds {
       is_confirmed(result, seed, options.capacity)
         or is_seeds_overrun(result, seed, options.capacity)
     }
-  }
-
-  // Going over a limit may be the allocator's doing, so it never shows an assumption.
-  claim if succeeds and result is :exposed(finding) {
-    kept_failing_on(finding.replay(), finding.failure, is_over_limit: false)
   }
 
   claim if succeeds and result is :over_limit(overrun) and overrun.culprits.is_empty() {
@@ -123,7 +112,7 @@ pub fn check<E: Shown>(
 
   // Each request that the check covers was refused in a run that passed.
   claim if succeeds and result is :passed {
-    any run(_, given, _, _) returned :passed(calls, _) {
+    any run(_, _, given) returned :passed(calls, _) {
       identical(given, Allocator.normal(options.capacity)) and every index in 0..calls.size {
         if is_covered(calls, index, options.refusals) {
           passed_with_just(Choice { call: index + 1, quirk: :refusal }, options.capacity)
@@ -134,7 +123,7 @@ pub fn check<E: Shown>(
 
   claim if succeeds and result is :passed {
     every seed in options.seeds {
-      any run(_, given, _, _) returned :passed(calls, _) {
+      any run(_, _, given) returned :passed(calls, _) {
         identical(given, Allocator(seed, options.capacity)) and every index in 0..calls.size {
           if is_covered(calls, index, options.refusals) {
             passed_on(Allocator.seeded(seed, index + 1, options.capacity))
@@ -145,7 +134,7 @@ pub fn check<E: Shown>(
   }
 
   // Nothing is refused unless that's asked for, or before the test has passed without it.
-  claim before run(_, heap, _, _) {
+  claim before run(_, _, heap) {
     heap.never_refuses()
       or (options.refusals > 0
         and passed_on(Allocator.normal(options.capacity))
@@ -153,21 +142,22 @@ pub fn check<E: Shown>(
   }
 
   // A run refuses one call at most.
-  claim before run(_, heap, _, _) {
+  claim before run(_, _, heap) {
     every call: Size {
       if heap.refuses(call) { heap.refuses_only(call) }
     }
   }
 
   // A run fails before any choices are confirmed, which `confirm` relies on.
-  claim before confirm(_, _, _, _, _) { run returned :failed(_) }
+  claim before confirm(_, _, _, _) { run returned :failed(_) }
 
   // Code that never fails is never accused.
   claim if succeeds { (result is :passed) == run never returned :failed(_) }
 
-  (capacity, limits) = (options.capacity, options.limits_on_run())
-  surveyed: Leaks = if options.refusals > 0 { :noted } else { :ignored }
-  normal = match run(subject, Allocator.normal(capacity), limits, surveyed) {
+  capacity = options.capacity
+  plain = Setup { capacity, limits: options.limits_on_run(), leaks: :ignored }
+  surveying = Setup { ..plain, leaks: if options.refusals > 0 { :noted } else { :ignored } }
+  normal = match run(subject, surveying, Allocator.normal(capacity)) {
     :passed(calls, cleans_up) => Survey {
       requests: first_requests(calls, options.refusals),
       cleans_up,
@@ -182,16 +172,16 @@ pub fn check<E: Shown>(
       was_surveyed(Allocator(options.seeds[done], capacity), seeded[done], options.refusals)
     }
 
-    match run(subject, Allocator(seed, capacity), limits, surveyed) {
+    match run(subject, surveying, Allocator(seed, capacity)) {
       :passed(calls, cleans_up) =>
         seeded.push(Survey { requests: first_requests(calls, options.refusals), cleans_up })
-      :failed(failure) => return narrow_down(subject, seed, none, failure, options, leaks: :ignored)
+      :failed(failure) => return narrow_down(subject, plain, Suspects { seed }, failure)
     }
   }
 
   // Some tests never clean up, and a refusal isn't to blame for that.
   always_cleans_up = normal.cleans_up and seeded.all(survey => survey.cleans_up)
-  leaks: Leaks = if always_cleans_up { :judged } else { :ignored }
+  refusing = Setup { ..plain, leaks: if always_cleans_up { :judged } else { :ignored } }
   for at, call in normal.requests {
     invariant every done in normal.requests[..at] {
       passed_with_just(Choice { call: done, quirk: :refusal }, capacity)
@@ -199,11 +189,10 @@ pub fn check<E: Shown>(
 
     choices = [Choice.refusal(call)]
     heap = Allocator.with_choices(0, choices, capacity)
-    :failed(failure) = run(subject, heap, limits, leaks) else continue
+    :failed(failure) = run(subject, refusing, heap) else continue
 
     // There's only one choice, so there's nothing to narrow down.
-    confirmed = confirm(subject, options.seeds[0], choices, options, leaks)
-    return confirmed else :unrepeatable(failure.text)
+    return confirm(subject, refusing, options.seeds[0], choices) else :unrepeatable(failure.text)
   }
 
   for index, seed in options.seeds {
@@ -219,8 +208,8 @@ pub fn check<E: Shown>(
       }
 
       heap = Allocator.seeded(seed, call, capacity)
-      :failed(failure) = run(subject, heap, limits, leaks) else continue
-      return narrow_down(subject, seed, call, failure, options, leaks)
+      :failed(failure) = run(subject, refusing, heap) else continue
+      return narrow_down(subject, refusing, Suspects { seed, refused_call: call }, failure)
     }
   }
 
@@ -249,123 +238,10 @@ fn first_requests(calls: [Call], count: Int) -> List<Size> {
   numbers
 }
 
-// Returns the verdict on a failure on a seed's own heap, which may have had one call refused.
-fn narrow_down<E: Shown>(
-  subject: concurrent fn(edit Allocator) fails E | OutOfMemory | tasks.StopReport,
-  seed: Int,
-  refused_call: Size?,
-  failure: Failure,
-  options: Options,
-  leaks: Leaks,
-) -> Verdict {
-  claim if succeeds { result is not :passed }
-  claim before run(_, heap, limits, _) {
-    heap.capacity == options.capacity
-      and heap.refuses_only(refused_call)
-      and limits == options.limits_on_run()
-  }
-
-  (capacity, limits) = (options.capacity, options.limits_on_run())
-  max_choices: Size? = if failure.cause != :own { max_choices_to_exhaust } else { none }
-
-  suspects = Suspects { seed, refused_call }
-  outcome = search.isolate(max_choices, (end, kept) => {
-    heap = Allocator.following(suspects.plan(end, kept), capacity)
-    run(subject, heap, limits, leaks) is :failed(_)
-  })
-
-  match outcome {
-    :found(ranks) => {
-      choices = ranks.map(rank => suspects.at(rank))
-      confirm(subject, seed, choices, options, leaks) else :unrepeatable(failure.text)
-    }
-    :too_many => :over_limit(Overrun.stopped_early(suspects, capacity, failure.text))
-    :unrepeatable => :unrepeatable(failure.text)
-  }
-}
-
-// Returns none if a run passes where another failed. The repeats are back to back, so that a test
-// which fails on every nth run can't fall in step with them.
-fn run_repeatedly<E: Shown>(
-  subject: concurrent fn(edit Allocator) fails E | OutOfMemory | tasks.StopReport,
-  heap: Allocator,
-  limits: tasks.Limits,
-  leaks: Leaks,
-) -> Run? {
-  claim before run(_, given, _, _) { identical(given, heap) }
-  claim if succeeds {
-    (result is none) == (run returned :passed(_, _) and run returned :failed(_))
-  }
-
-  claim if succeeds and result is some(outcome) { run.calls.size == 5 and run returned outcome }
-
-  first = run(subject, heap, limits, leaks)
-  for _ in 1..confirmations {
-    if (run(subject, heap, limits, leaks) is :failed(_)) != (first is :failed(_)) { return none }
-  }
-
-  first
-}
-
-// Returns a verdict only if the test repeatably fails with these choices, and passes without each.
-fn confirm<E: Shown>(
-  subject: concurrent fn(edit Allocator) fails E | OutOfMemory | tasks.StopReport,
-  seed: Int,
-  choices: [Choice],
-  options: Options,
-  leaks: Leaks,
-) -> Verdict? {
-  claim if succeeds and result is some(given) {
-    is_confirmed(given, seed, options.capacity) and choice_count(given) == choices.size
-  }
-
-  claim before run(_, heap, limits, _) {
-    heap.capacity == options.capacity and limits == options.limits_on_run() and every call: Size {
-      if heap.refuses(call) { choices.has(Choice { call, quirk: :refusal }) }
-    }
-  }
-
-  // A run passes between the failure that led here and those that confirm it. So one spell of
-  // failures can't account for both.
-  claim before run_repeatedly(_, _, _, _) { run returned :passed(_, _) }
-
-  if choices.is_empty() { return none }
-  limits = options.limits_on_run()
-  normal = Allocator.normal(options.capacity)
-  if run(subject, normal, limits, leaks) is :failed(_) { return none }
-
-  with_all = Allocator.with_choices(seed, choices, options.capacity)
-  :failed(failure) = try run_repeatedly(subject, with_all, limits, leaks) else return none
-
-  var culprits = List<Culprit>()
-  for index, choice in choices {
-    invariant culprits.map(culprit => culprit.choice) == choices[..index]
-    invariant every done in 0..index {
-      kept_passing_with(seed, choices.without(done), options.capacity)
-    }
-
-    with_others = Allocator.with_choices(seed, search.without(choices, index), options.capacity)
-    :passed(calls, _) = try run_repeatedly(subject, with_others, limits, leaks) else return none
-
-    // This run was the same as the failing one up to the choice, so it made the same call there.
-    culprits.push(Culprit { choice, call: call_with(choice, calls) })
-  }
-
-  finding = Finding { seed, capacity: options.capacity, culprits, failure: failure.text }
-  if failure.cause == :limit { :over_limit(Overrun.confirmed(finding)) } else { :exposed(finding) }
-}
-
-// Returns the call at which a choice was made, or none if that can only have been on a copy of the
-// heap, which numbers its calls alike.
-fn call_with(choice: Choice, calls: [Call]) -> Call? {
-  call = try calls.get(choice.call - 1)
-  if call.can_have(choice.quirk) { call } else { none }
-}
-
 // The definitions below are only for claims.
 
 spec fn passed_on(heap: Allocator) -> Bool {
-  any run(_, given, _, _) returned :passed(_, _) { identical(given, heap) }
+  any run(_, _, given) returned :passed(_, _) { identical(given, heap) }
 }
 
 // Whether the call at this index is one of the first `count` requests.
@@ -374,7 +250,7 @@ spec fn is_covered(calls: [Call], index: Int, count: Int) -> Bool {
 }
 
 spec fn was_surveyed(heap: Allocator, survey: Survey, count: Int) -> Bool {
-  any run(_, given, _, _) returned :passed(calls, _) {
+  any run(_, _, given) returned :passed(calls, _) {
     identical(given, heap) and lists_covered(survey.requests, calls, count)
   }
 }
@@ -385,31 +261,17 @@ spec fn lists_covered(numbers: [Size], calls: [Call], count: Int) -> Bool {
 }
 
 spec fn passed_with_just(choice: Choice, capacity: Capacity) -> Bool {
-  any run(_, given, _, _) returned :passed(_, _) { given.is_new_with(0, [choice], capacity) }
+  any run(_, _, given) returned :passed(_, _) { given.is_new_with(0, [choice], capacity) }
 }
 
 spec fn failed_on(heap: Allocator, text: Text) -> Bool {
-  any run(_, given, _, _) returned :failed(failure) {
-    identical(given, heap) and failure.text == text
-  }
+  any run(_, _, given) returned :failed(failure) { identical(given, heap) and failure.text == text }
 }
 
 spec fn had_own_failure(heap: Allocator) -> Bool {
-  any run(_, given, _, _) returned :failed(failure) {
+  any run(_, _, given) returned :failed(failure) {
     identical(given, heap) and failure.cause == :own
   }
-}
-
-spec fn choice_count(given: Verdict) -> Int { given.finding()?.culprits.size else 0 }
-
-// Whether a verdict names choices of this seed, and the test kept failing on its replay, and kept
-// passing without each of them.
-spec fn is_confirmed(given: Verdict, seed: Int, capacity: Capacity) -> Bool {
-  given.finding() is some(finding)
-    and finding.seed == seed
-    and finding.capacity == capacity
-    and kept_failing_on(finding.replay(), finding.failure, is_over_limit: given is :over_limit(_))
-    and needs_each(seed, finding.choices(), capacity)
 }
 
 // Whether a verdict names no choices, and has the failure with which this seed's own heap went over
@@ -419,26 +281,9 @@ spec fn is_seeds_overrun(given: Verdict, seed: Int, capacity: Capacity) -> Bool 
     and overrun.seed == seed
     and overrun.capacity == capacity
     and overrun.culprits.is_empty()
-    and any run(_, heap, _, _) returned :failed(failure) {
+    and any run(_, _, heap) returned :failed(failure) {
       identical(heap, Allocator.seeded(seed, overrun.refused_call, capacity))
         and failure.text == overrun.failure
         and failure.cause != :own
     }
-}
-
-spec fn kept_failing_on(heap: Allocator, text: Text, is_over_limit: Bool) -> Bool {
-  any run_repeatedly(_, given, _, _) returned some(:failed(failure)) {
-    identical(given, heap) and failure.text == text and (failure.cause == :limit) == is_over_limit
-  }
-}
-
-spec fn needs_each(seed: Int, choices: [Choice], capacity: Capacity) -> Bool {
-  not choices.is_empty()
-    and every index in 0..choices.size { kept_passing_with(seed, choices.without(index), capacity) }
-}
-
-spec fn kept_passing_with(seed: Int, choices: [Choice], capacity: Capacity) -> Bool {
-  any run_repeatedly(_, given, _, _) returned some(:passed(_, _)) {
-    given.is_new_with(seed, choices, capacity)
-  }
 }

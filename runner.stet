@@ -5,6 +5,12 @@ import ./allocator { Allocator, Call, Capacity, OutOfMemory }
 // A check was canceled, or the program began to shut down, before it had a verdict.
 pub data Canceled {}
 
+// The test that's being checked. A closure can't be stored, so this can't be part of a Setup.
+pub type Subject<E> = concurrent fn(edit Allocator) fails E | OutOfMemory | tasks.StopReport
+
+// What the runs in one stage of a check have in common.
+pub data Setup { capacity: Capacity, limits: tasks.Limits, leaks: Leaks }
+
 // What a run does about a block that the test leaves live. Looking for one takes time.
 pub type Leaks =
   | ignored
@@ -27,13 +33,11 @@ pub type Cause =
   | capacity
 
 // Runs the test on a copy of a heap, in a task of its own.
-pub fn run<E: Shown>(
-  subject: concurrent fn(edit Allocator) fails E | OutOfMemory | tasks.StopReport,
-  heap: Allocator,
-  limits: tasks.Limits,
-  leaks: Leaks,
-) -> Run {
-  outcome = tasks.isolated(limits, () => judge(subject, heap, leaks)) catch tasks.StopReport(stop) {
+pub fn run<E: Shown>(subject: Subject<E>, setup: Setup, heap: Allocator) -> Run {
+  outcome = tasks.isolated(
+    setup.limits,
+    () => judge(subject, heap, setup.leaks),
+  ) catch tasks.StopReport(stop) {
     // A test that gives up by itself also stops as `:canceled`. A real cancel is caught below.
     if stop.reason == :shutdown { fail Canceled {} }
     Run.failed(Failure.of_stop(stop))
@@ -46,11 +50,7 @@ pub fn run<E: Shown>(
 
 // Calls the test, and judges how it ended. That's part of the isolated task, since putting a
 // failure into words runs the test's own code.
-fn judge<E: Shown>(
-  subject: concurrent fn(edit Allocator) fails E | OutOfMemory | tasks.StopReport,
-  given: Allocator,
-  leaks: Leaks,
-) -> Run {
+fn judge<E: Shown>(subject: Subject<E>, given: Allocator, leaks: Leaks) -> Run {
   var heap = copy given
   {
     // If the test has an isolated call of its own, the run's limit on memory may stop just that.
