@@ -81,11 +81,10 @@ pub fn check<E: Shown>(
   }
 
   // Going over a limit may be the allocator's doing, so `is_confirmed` keeps it out of a finding.
-  claim if succeeds and result is :exposed(_) | :over_limit(_) {
-    any seed in options.seeds {
-      is_confirmed(result, seed, options.capacity)
-        or is_seeds_overrun(result, seed, options.capacity)
-    }
+  claim if succeeds and result.finding() is some(finding) {
+    options.seeds.has(finding.seed)
+      and (is_confirmed(result, finding.seed, options.capacity)
+        or is_seeds_overrun(result, finding.seed, options.capacity))
   }
 
   claim if succeeds and result is :over_limit(overrun) and overrun.culprits.is_empty() {

@@ -21,6 +21,12 @@ pub fn narrow_down<E: Shown>(
   failure: Failure,
 ) -> Verdict {
   claim if succeeds { result is not :passed }
+  claim if succeeds and result is :exposed(_) | :over_limit(_) {
+    is_confirmed(result, suspects.seed, setup.capacity)
+      or (failure.cause != :own
+        and result == :over_limit(Overrun.stopped_early(suspects, setup.capacity, failure.text)))
+  }
+
   claim before run(_, used, heap) {
     used == setup and heap.capacity == setup.capacity and heap.refuses_only(suspects.refused_call)
   }
