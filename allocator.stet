@@ -178,8 +178,7 @@ pub fn Allocator.allocate(edit self, size: Int, alignment: Int = 8) -> Address
   valid_alignment = @check_allocation(size, alignment)
   @request(:allocate(size, alignment), size)
   address = @place(@new_block(size, valid_alignment))
-  left = @take_leftovers(address)
-  @fill(address, from: 0, to: size, left)
+  @fill_placed(address, from: 0, to: size)
   address
 }
 
@@ -210,7 +209,7 @@ pub fn Allocator.allocate_zeroed(edit self, size: Int, alignment: Int = 8) -> Ad
   address = @place(@new_block(size, valid_alignment))
 
   // The zeros overwrite whatever was left at this address, so it's gone for any later block too.
-  _ = @take_leftovers(address)
+  @discard_leftovers(address)
   address
 }
 
@@ -275,7 +274,7 @@ pub fn Allocator.resize(edit self, address: Address, size: Int) -> Address
   }
 
   @set_size(address, old_size, size)
-  @fill(address, from: old_size, to: size, left: [])
+  @dirty(address, from: old_size, to: size)
   address
 }
 
@@ -382,23 +381,24 @@ fn Allocator.leave_leftovers(edit self, address: Address) fails Misuse {
   }
 }
 
-// Removes and returns what was left at an address that a block has just taken.
-fn Allocator.take_leftovers(edit self, address: Address) -> List<u8> {
-  if edit @leftovers is some(leftovers) { leftovers.swap_remove(address) else [] } else { [] }
+fn Allocator.discard_leftovers(edit self, address: Address) {
+  if edit @leftovers is some(leftovers) { _ = leftovers.swap_remove(address) }
 }
 
-// The methods below are about the latest call in `calls`.
+// The methods below are about the latest call in `calls`. Those that are `inline`, here and in the
+// modules that they call, are so for speed, which bench/main.stet measures.
 
 fn Allocator.choice(self, quirk: Quirk) -> Choice { Choice { call: @calls.size, quirk } }
 
-fn Allocator.chooses(self, quirk: Quirk) -> Bool { @plan.is_awkward(@choice(quirk)) }
+inline fn Allocator.chooses(self, quirk: Quirk) -> Bool { @plan.is_awkward(@choice(quirk)) }
 
 fn Allocator.new_block(self, size: Size, alignment: Alignment) -> Block {
   Block(List.filled(size, u8(0)), alignment, origin: @calls.size)
 }
 
 // Resizes a block, and gives it a new address.
-fn Allocator.move(edit self, address: Address, old_size: Size, size: Size) -> Address fails Misuse {
+inline fn Allocator.move(edit self, address: Address, old_size: Size, size: Size) -> Address
+    fails Misuse {
   proved require @has_room(size, old_size)
   proved require @block_at(address) is some(block) and block.contents.size == old_size
 
@@ -406,13 +406,12 @@ fn Allocator.move(edit self, address: Address, old_size: Size, size: Size) -> Ad
   @leave_leftovers(address)
   @set_size(address, old_size, size)
   new_address = @change_address(address)
-  left = @take_leftovers(new_address)
-  @fill(new_address, from: old_size, to: size, left)
+  @fill_placed(new_address, from: old_size, to: size)
   new_address
 }
 
 // Shortens a block, or lengthens it with zeros.
-fn Allocator.set_size(edit self, address: Address, old_size: Size, size: Size) fails Misuse {
+inline fn Allocator.set_size(edit self, address: Address, old_size: Size, size: Size) fails Misuse {
   proved require @has_room(size, old_size)
   proved require @block_at(address) is some(block) and block.contents.size == old_size
   claim succeeds and @space.agrees_except_at(old @space, address)
@@ -490,16 +489,24 @@ fn Allocator.offset(self, alignment: Alignment) -> Offset {
   @calls.size % (offset_limit / unit) * unit
 }
 
-// Fills a block's new bytes, which start as zeros, with these leftovers and then junk, unless that
-// choice is normal. Leftovers keep their offsets, so those before `from` are lost.
-fn Allocator.fill(edit self, address: Address, from: Size, to: Size, left: [u8]) fails Misuse {
+// Fills the new bytes of a block that has just taken this address, and uses up the leftovers there.
+// Those only ever replace junk, and keep their offsets, so the ones before `from` are lost.
+fn Allocator.fill_placed(edit self, address: Address, from: Size, to: Size) fails Misuse {
+  @dirty(address, from, to)
+  if edit @leftovers is some(leftovers) and leftovers.swap_remove(address) is some(left) {
+    end = min(left.size, to)
+    if from < end and @chooses(:dirty_contents) {
+      @space.bytes(address + from, end - from).copy_from(left[from..end])
+    }
+  }
+}
+
+// Fills a block's new bytes with junk, unless that choice is normal.
+inline fn Allocator.dirty(edit self, address: Address, from: Size, to: Size) fails Misuse {
   if from >= to or not @chooses(:dirty_contents) { return }
   var rng = @plan.details(@choice(:dirty_contents))
   edit added = @space.bytes(address + from, to - from)
   fill_with_junk(edit added, edit rng, set_bit: @plan.seed.floor_mod(8))
-
-  end = min(left.size, to)
-  if from < end { added[..end - from].copy_from(left[from..end]) }
 }
 
 // No byte is left zero, so that code which expects a zero never gets one by luck. The bit that

@@ -76,15 +76,17 @@ pub fn Plan.refuses(self, call: Size) -> Bool { @may_refuse() and @listed.refuse
 
 pub fn Plan.refused_calls(self) -> List<Size> { @listed.refused_calls.keys() }
 
-pub fn Plan.is_awkward(self, choice: Choice) -> Bool {
+pub inline fn Plan.is_awkward(self, choice: Choice) -> Bool {
   if choice.quirk == :refusal { return @refuses(choice.call) }
 
   rank = choice.rank()
   if not @listed.ranks.is_empty() and @listed.ranks.has(rank) { return true }
   if not @drawn.covers(rank) { return false }
 
+  chance = @chances[Int(choice.quirk)]
+  if chance == 4 { return true }  // It's certain, so this saves a draw.
   var rng = random.stream(@seed, rank)
-  rng.below(4) < @chances[Int(choice.quirk)]
+  rng.below(4) < chance
 }
 
 fn Drawn.covers(self, rank: Int) -> Bool {

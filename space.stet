@@ -144,7 +144,7 @@ pub fn Space.remove(edit self, address: Address, ending: Ending) -> Block fails 
 
 // Shortens a block, or lengthens it with zeros, and leaves it where it is. `in_use` is the total
 // size that the live blocks will then have.
-pub fn Space.set_size(edit self, address: Address, size: Size, in_use: Size) fails Misuse {
+pub inline fn Space.set_size(edit self, address: Address, size: Size, in_use: Size) fails Misuse {
   require size <= max_size
   claim fails == ((old self).block_at(address) is none)
   claim if (old self).block_at(address) is some(before) {
