@@ -492,6 +492,9 @@ fn Allocator.offset(self, alignment: Alignment) -> Offset {
 // Fills the new bytes of a block that has just taken this address, and uses up the leftovers there.
 // Those only ever replace junk, and keep their offsets, so the ones before `from` are lost.
 fn Allocator.fill_placed(edit self, address: Address, from: Size, to: Size) fails Misuse {
+  proved require @block_at(address) is some(block) and block.contents.size == to
+  claim never panics
+
   @dirty(address, from, to)
   if edit @leftovers is some(leftovers) and leftovers.swap_remove(address) is some(left) {
     end = min(left.size, to)

@@ -14,7 +14,7 @@ const confirmations = 5
 const max_choices_to_exhaust = 3
 
 // Returns the verdict on a failure on a seed's own heap, which may have had one call refused.
-pub fn narrow_down<E: Shown>(
+internal fn narrow_down<E: Shown>(
   subject: Subject<E>,
   setup: Setup,
   suspects: Suspects,
@@ -48,7 +48,7 @@ pub fn narrow_down<E: Shown>(
 }
 
 // Returns a verdict only if the test repeatably fails with these choices, and passes without each.
-pub fn confirm<E: Shown>(
+internal fn confirm<E: Shown>(
   subject: Subject<E>,
   setup: Setup,
   seed: Int,
@@ -123,7 +123,7 @@ spec fn choice_count(given: Verdict) -> Int { given.finding()?.culprits.size els
 
 // Whether a verdict names choices of this seed, and the test kept failing on its replay, and kept
 // passing without each of them.
-pub spec fn is_confirmed(given: Verdict, seed: Int, capacity: Capacity) -> Bool {
+internal spec fn is_confirmed(given: Verdict, seed: Int, capacity: Capacity) -> Bool {
   given.finding() is some(finding)
     and finding.seed == seed
     and finding.capacity == capacity

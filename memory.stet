@@ -15,7 +15,7 @@ pub const max_size = 1 << 31
 // allocator's records and the test's own data.
 const allowance = 2 << 30
 
-pub fn default_limit(capacity: Int) -> Int { capacity + allowance }
+pub fn default_limit(capacity: Size) -> Int { capacity + allowance }
 
 // Blocks may take all of the largest default limit, apart from a little for the records.
 const kept_for_records = 512 << 10
@@ -27,7 +27,7 @@ const small_room = 64
 // Blocks above this size are huge. No two of them fit in any capacity.
 const huge_size = max_size / 2
 
-fn fills_enough(size: Int, room: Int) -> Bool { 4 * size >= 3 * room }
+fn fills_enough(size: Size, room: Size) -> Bool { 4 * size >= 3 * room }
 
 // Returns the room for a block that has grown to this size.
 pub fn room_after_growth(size: Size, room: Size) -> Size {

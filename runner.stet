@@ -33,7 +33,7 @@ pub type Cause =
   | capacity
 
 // Runs the test on a copy of a heap, in a task of its own.
-pub fn run<E: Shown>(subject: Subject<E>, setup: Setup, heap: Allocator) -> Run {
+internal fn run<E: Shown>(subject: Subject<E>, setup: Setup, heap: Allocator) -> Run {
   outcome = tasks.isolated(
     setup.limits,
     () => judge(subject, heap, setup.leaks),
