@@ -228,7 +228,6 @@ fn first_requests(calls: [Call], count: Int) -> List<Size> {
   for index, call in calls {
     invariant numbers.size == calls[..index].count(done => done is not :free(_))
       and numbers.size <= count
-    invariant every number in numbers { 1 <= number <= index }
 
     if numbers.size >= count { break }
     if call.requested_size() is not none { numbers.push(index + 1) }

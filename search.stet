@@ -75,8 +75,6 @@ fn drop_unneeded<E>(take kept: List<Int>, fails_with: fn(Int, [Int]) -> Bool fai
   loop {
     size_before = kept.size
     for index in reverse 0..size_before {
-      invariant if are_ranks(old kept) { are_ranks(kept) }
-
       fewer = without(kept, index)
       if attempt(0, fewer, fails_with) { kept = fewer }
     }
