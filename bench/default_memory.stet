@@ -1,4 +1,5 @@
 // Tries the limit on memory that a run has by default, at its real size.
+// test/default_memory.sh builds and runs it.
 import awkward { Allocator, Options, check, ensure }
 import tasks
 import /tests/verdicts { ensure_exposed, ensure_overruns, ensure_passes, junk_at }
